@@ -1,0 +1,22 @@
+# Notes
+
+## Open questions
+- SPEC.md gives no card layout, and no older program to take one from. The layout here is 80 columns,
+  with three slots for above, three for below and two for same as, so a layer's name has at most
+  eight characters. Do the registrar's real cards match?
+- A card reads as a sentence: the "above" slots of 101 hold the layers that 101 is above. Some
+  recording sheets mean the opposite. Which way do this site's cards go?
+- The old reader is taken to pool all the cards of one layer, though the old writer only ever makes
+  one. Continuation cards depend on that.
+
+## Rules that must always hold
+1. The old reader gets exactly the earlier-and-later pairs from my cards that my observations imply.
+   None is lost, and none is made up.
+2. Every above link has its matching below link.
+3. A circular sequence gets no cards, and I'm shown the observations that form the circle.
+4. I'm never sent to resolve a contradiction that isn't there.
+5. No slot is spent on a link that the others imply, and a layer only gets a continuation card when
+   its slots have run out.
+6. A run that fails leaves my card file as it was, and no run overwrites my observations.
+
+## Other rules
