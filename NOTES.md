@@ -20,3 +20,6 @@
 6. A run that fails leaves my card file as it was, and no run overwrites my observations.
 
 ## Other rules
+- Names are compared exactly, so `7` and `007`, or `a1` and `A1`, are different layers.
+- Layers are filed by name, with numbers in order of value: 9, 10, A9, A10.
+- The observations file is UTF-8, with any system's line endings. Only its first bad line is reported.

@@ -1,0 +1,108 @@
+// A site's layers, and what was observed about them, as read from an observations file.
+
+pub const max_name_size = 8  // This is the width of a slot on a card.
+
+const name_characters =
+  ascii_set_where(c => c is 'a'..='z' | 'A'..='Z' | '0'..='9' | '.' | '-' | '_' | '/')
+
+pub type Name = Text where 1 <= it.size <= max_name_size, it.bytes.all(c => name_characters.has(c))
+
+// A position in its site's `names`.
+pub type Layer = Size
+
+pub table Relation | words: Str {
+  above            | "above"
+  below            | "below"
+  same_as          | "same as"
+}
+
+pub data Observation { line: Int, subject: Layer, relation: Relation, other: Layer }
+
+// The names are in the order that their cards are filed in, and the observations in the file's.
+pub data Site { names: List<Name>, observations: List<Observation> }
+  where observations.all(each => each.subject < names.size and each.other < names.size)
+
+pub type Mistake = not_an_observation | bad_name(Text)
+pub data BadLine { line: Int, mistake: Mistake }
+
+pub fn BadLine.message(self) -> Text {
+  match @mistake {
+    :not_an_observation =>
+      "line {@line}: expected A above B, A below B, A same as B, or a layer by itself"
+    :bad_name(word) => "line {@line}: \"{word}\" can't go on a card: a name has at most {max_name_size} of A-Z a-z 0-9 . - _ /"
+  }
+}
+
+type Entry = layer(Name) | observation(Name, Relation, Name)
+
+// Returns none for a line that's blank or only a comment.
+fn parse_entry(line: Int, text: Str) -> Entry? {
+  var words = text.words().list()
+  if words.find_where(word => word.starts_with("#")) is some(comment) { words.truncate(comment) }
+  if words.is_empty() { return none }
+  if words.size == 1 { return :layer(parse_name(line, words[0])) }
+
+  last = words.size - 1
+  between = words[1..last].join(" ")
+  relation = Relation.all.first_where(each => each.words == between)
+    else fail BadLine { line, mistake: :not_an_observation }
+  :observation(parse_name(line, words[0]), relation, parse_name(line, words[last]))
+}
+
+fn parse_name(line: Int, word: Str) -> Name {
+  Name.of(word) else fail BadLine { line, mistake: :bad_name(word) }
+}
+
+// Pads each run of digits with zeros, so that 9 is filed before 10, and A9 before A10.
+fn filing_key(name: Name) -> Text {
+  var key = ""
+  for run in name.bytes.chunks_by(c => c.is_digit()) {
+    if run[0].is_digit() { key.add("0".repeat(max_name_size - run.size)) }
+    key.add(run.utf8_lossy())
+  }
+
+  key
+}
+
+fn names_in_filing_order(entries: [(Int, Entry)]) -> List<Name> {
+  var names = Set<Name>()
+  for (_, entry) in entries {
+    match entry {
+      :layer(name) => names.extend([name])
+      :observation(subject, _, other) => names.extend([subject, other])
+    }
+  }
+
+  names.keys().map(name => (filing_key(name), name)).sorted().map(((_, name)) => name)
+}
+
+pub fn Site.parse(text: Str) -> Site {
+  var entries = List<(Int, Entry)>()
+
+  // A lone CR ends a line too, or a comment would hide the observations after it.
+  for index, line in text.replace("\r\n", "\n").replace("\r", "\n").lines() {
+    if parse_entry(index + 1, line) is some(entry) { entries.push((index + 1, entry)) }
+  }
+
+  names = names_in_filing_order(entries)
+  var layers = Map<Text, Layer>(), observations = List<Observation>()
+  for layer, name in names { layers[name] = layer }
+  for (line, entry) in entries {
+    if entry is :observation(subject, relation, other) {
+      observations.push(Observation {
+        line,
+        subject: layers[subject],
+        relation,
+        other: layers[other],
+      })
+    }
+  }
+
+  Site { names, observations }
+}
+
+// An observation as it was written.
+pub fn Site.quote(self, observation: Observation) -> Text {
+  Observation { line, subject, relation, other } = observation
+  "line {line}: {@names[subject]} {relation.words} {@names[other]}"
+}
