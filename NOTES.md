@@ -23,3 +23,6 @@
 - Names are compared exactly, so `7` and `007`, or `a1` and `A1`, are different layers.
 - Layers are filed by name, with numbers in order of value: 9, 10, A9, A10.
 - The observations file is UTF-8, with any system's line endings. Only its first bad line is reported.
+- A layer that's above itself, or above one that it's the same as, is a circle.
+- Where circles share layers, only one is listed: the shortest through the first above or below line
+  among them. Mending it may bring another to light.

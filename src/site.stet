@@ -18,6 +18,11 @@ pub table Relation | words: Str {
 
 pub data Observation { line: Int, subject: Layer, relation: Relation, other: Layer }
 
+// The two layers, with the upper one first if they aren't the same.
+pub fn Observation.upper_and_lower(self) -> (Layer, Layer) {
+  if @relation is :below { (@other, @subject) } else { (@subject, @other) }
+}
+
 // The names are in the order that their cards are filed in, and the observations in the file's.
 pub data Site { names: List<Name>, observations: List<Observation> }
   where observations.all(each => each.subject < names.size and each.other < names.size)
