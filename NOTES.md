@@ -26,3 +26,5 @@
 - A layer that's above itself, or above one that it's the same as, is a circle.
 - Where circles share layers, only one is listed: the shortest through the first above or below line
   among them. Mending it may bring another to light.
+- An above or below link stays on the two layers that it was observed between, even if an equivalent
+  layer has a slot to spare. Of several between the same two groups, the first in filing order stays.
