@@ -28,3 +28,6 @@
   among them. Mending it may bring another to light.
 - An above or below link stays on the two layers that it was observed between, even if an equivalent
   layer has a slot to spare. Of several between the same two groups, the first in filing order stays.
+- Equivalent layers are chained in filing order: each card's same as slots name the member before it
+  and the one after it, whichever pairs were observed.
+- The order of the observations doesn't change the cards.

@@ -1,0 +1,167 @@
+// Fits links into the slots of cards, in the layout of legacy/card_layout.py.
+import ./links { Link }
+import ./site { Layer, Name }
+
+const field_width = 8
+const above_slots = 3
+const below_slots = 3
+const same_as_slots = 2
+
+// The layers that one layer is above, below and the same as.
+data Neighbors { above: List<Layer> = [], below: List<Layer> = [], same_as: List<Layer> = [] }
+
+// A layer's first card is number 1, and the rest are its continuation cards.
+data Card { layer: Layer, number: Int, slots: Neighbors }
+  where slots.above.size <= above_slots,
+    slots.below.size <= below_slots,
+    slots.same_as.size <= same_as_slots
+
+pub type Deck { cards: List<Card> }
+  // **Every above link has its matching below link,** and the other way round.
+  claim every a: Layer {
+    every b: Layer { says_above(@cards, a, b) == says_below(@cards, b, a) }
+  }
+
+spec fn says_above(cards: [Card], layer: Layer, other: Layer) -> Bool {
+  any card in cards { card.layer == layer and card.slots.above.has(other) }
+}
+
+spec fn says_below(cards: [Card], layer: Layer, other: Layer) -> Bool {
+  any card in cards { card.layer == layer and card.slots.below.has(other) }
+}
+
+spec fn is_linked(links: [Link], upper: Layer, lower: Layer) -> Bool {
+  any link in links { link.upper == upper and link.lower == lower }
+}
+
+// `groups` has each layer's group.
+pub fn Deck.of(groups: [Size], links: [Link]) -> Deck {
+  require links.all(link => link.upper < groups.size and link.lower < groups.size)
+
+  // **Every link gets a slot,** and nothing else does.
+  claim every a: Layer {
+    every b: Layer { says_above(result.cards, a, b) == is_linked(links, a, b) }
+  }
+
+  above = lists_by_layer(groups.size, links.map(link => (link.upper, link.lower)))
+  below = lists_by_layer(groups.size, links.map(link => (link.lower, link.upper)))
+  same_as = lists_by_layer(groups.size, same_as_pairs(groups))
+  var cards = List<Card>()
+  for layer in 0..groups.size {
+    invariant every a: Layer {
+      every b: Layer { says_above(cards, a, b) == (a < layer and above[a].has(b)) }
+    }
+
+    invariant every a: Layer {
+      every b: Layer { says_below(cards, a, b) == (a < layer and below[a].has(b)) }
+    }
+
+    cards += cards_of(layer, Neighbors {
+      above: above[layer],
+      below: below[layer],
+      same_as: same_as[layer],
+    })
+  }
+
+  Deck { cards }
+}
+
+// Chains each group's layers in filing order, so that two slots are enough for a group of any size.
+fn same_as_pairs(groups: [Size]) -> List<(Layer, Layer)> {
+  var pairs = List<(Layer, Layer)>(), latest = Map<Size, Layer>()
+  for layer, group in groups {
+    if latest.get(group) is some(previous) { pairs.extend([(previous, layer), (layer, previous)]) }
+    latest[group] = layer
+  }
+
+  pairs
+}
+
+// For each layer, the layers that it's paired with, in filing order.
+fn lists_by_layer(layer_count: Size, pairs: [(Layer, Layer)]) -> List<List<Layer>> {
+  claim result.size == layer_count
+  claim every a, others in result {
+    every b: Layer { others.has(b) == pairs.has((a, b)) }
+  }
+
+  var lists = List.filled(layer_count, List<Layer>())
+  ordered = pairs.sorted()
+  for at, (layer, other) in ordered {
+    invariant every a, others in lists {
+      every b: Layer { others.has(b) == ordered[..at].has((a, b)) }
+    }
+
+    lists[layer].push(other)
+  }
+
+  lists
+}
+
+fn cards_of(layer: Layer, neighbors: Neighbors) -> List<Card> {
+  claim every a: Layer {
+    every b: Layer {
+      says_above(result, a, b) == (a == layer and neighbors.above.has(b))
+    }
+  }
+
+  claim every a: Layer {
+    every b: Layer {
+      says_below(result, a, b) == (a == layer and neighbors.below.has(b))
+    }
+  }
+
+  // **No needless continuation card.** With one card fewer, some kind of slot would run out.
+  claim result.size >= 1
+  claim result.size == 1
+    or neighbors.above.size > (result.size - 1) * 3
+    or neighbors.below.size > (result.size - 1) * 3
+    or neighbors.same_as.size > (result.size - 1) * 2
+
+  Neighbors { above, below, same_as } = neighbors
+  needed = max(
+    max(above.size.ceil_div(above_slots), below.size.ceil_div(below_slots)),
+    same_as.size.ceil_div(same_as_slots),
+  )
+  cards = List.filled_by(max(needed, 1), index => Card {
+    layer,
+    number: index + 1,
+    slots: Neighbors {
+      above: share(above, above_slots, index),
+      below: share(below, below_slots, index),
+      same_as: share(same_as, same_as_slots, index),
+    },
+  })
+
+  prove every i, other in above { cards[i / above_slots].slots.above[i % above_slots] == other }
+  prove every i, other in below { cards[i / below_slots].slots.below[i % below_slots] == other }
+  cards
+}
+
+// The layers that go on the card at `index`, which is none of them if the earlier cards had room.
+fn share(layers: [Layer], slots: Size, index: Size) -> List<Layer> {
+  layers[min(index * slots, layers.size)..].first_items(slots)
+}
+
+fn field(text: Str) -> Text {
+  require text.size <= field_width
+
+  text.pad_end(field_width)
+}
+
+fn slot_fields(layers: [Layer], slots: Size, names: [Name]) -> Text {
+  layers.map(layer => field(names[layer])).join("").pad_end(slots * field_width)
+}
+
+pub fn Deck.text(self, names: [Name]) -> Text {
+  var text = ""
+  for card in @cards {
+    text.add(field(names[card.layer]))
+    text.add(field("{card.number}"))
+    text.add(slot_fields(card.slots.above, above_slots, names))
+    text.add(slot_fields(card.slots.below, below_slots, names))
+    text.add(slot_fields(card.slots.same_as, same_as_slots, names))
+    text.add("\n")
+  }
+
+  text
+}
