@@ -81,6 +81,12 @@ fn names_in_filing_order(entries: [(Int, Entry)]) -> List<Name> {
   names.keys().map(name => (filing_key(name), name)).sorted().map(((_, name)) => name)
 }
 
+pub fn layers_by_name(names: [Name]) -> Map<Text, Layer> {
+  var layers = Map<Text, Layer>()
+  for layer, name in names { layers[name] = layer }
+  layers
+}
+
 pub fn Site.parse(text: Str) -> Site {
   var entries = List<(Int, Entry)>()
 
@@ -90,8 +96,8 @@ pub fn Site.parse(text: Str) -> Site {
   }
 
   names = names_in_filing_order(entries)
-  var layers = Map<Text, Layer>(), observations = List<Observation>()
-  for layer, name in names { layers[name] = layer }
+  layers = layers_by_name(names)
+  var observations = List<Observation>()
   for (line, entry) in entries {
     if entry is :observation(subject, relation, other) {
       observations.push(Observation {
