@@ -17,7 +17,8 @@
 4. I'm never sent to resolve a contradiction that isn't there.
 5. No slot is spent on a link that the others imply, and a layer only gets a continuation card when
    its slots have run out.
-6. A run that fails leaves my card file as it was, and no run overwrites my observations.
+6. A refused run leaves my card file as it was, no run leaves it half written, and `--out` never
+   overwrites my observations.
 
 ## Other rules
 - Names are compared exactly, so `7` and `007`, or `a1` and `A1`, are different layers.
