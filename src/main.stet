@@ -1,9 +1,12 @@
 // layer-cards write OBSERVATIONS [--out CARDS]
+// layer-cards compare OBSERVATIONS
 import cli
 import io
 import ./card_file { CardFile }
+import ./comparison
 import ./groups { Contradiction }
-import ./order { Unreadable }
+import ./old_programs { OldPrograms }
+import ./order { Order, Unreadable }
 import ./site { Site }
 
 // Only cards that the old reader has read back are ever saved.
@@ -12,6 +15,7 @@ claim never uses files except [files.read, save_cards]
 // Writes excavation layer cards without losing any of the sequence.
 type Command =
   | write(observations: cli.File, WriteOptions)  // write the cards, or list a contradiction
+  | compare(observations: cli.File)  // compare the order in the old and new writers' cards
 
 data WriteOptions {
   out: cli.File?,  // save the cards here instead of printing them
@@ -69,9 +73,27 @@ fn write(observations: cli.File, out: Path?) {
   save_cards(make_cards(parse_site(read_observations(observations))), out)
 }
 
+fn compare(observations: cli.File) {
+  text = read_observations(observations)
+  site = parse_site(text)
+  new = make_cards(site)
+  old_cards = OldPrograms.write_cards(text) catch e {
+    fail Failure(:old_program, "the old writer failed: {e.message}")
+  }
+
+  old_order = Order.recovered_from(old_cards, site) catch e {
+    fail Failure(:old_program, "the old reader can't read the old cards: {e.reason}")
+  }
+
+  io.with_stdout(add => comparison.report(site, old_cards, old_order, new, add)) catch e {
+    fail Failure(:output_lost, "can't write the comparison: {e}")
+  }
+}
+
 fn run(command: Command) {
   match command {
     :write(observations, options) => write(observations, options.out?.path())
+    :compare(observations) => compare(observations)
   }
 }
 

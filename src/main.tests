@@ -46,6 +46,7 @@ const circle_message = """
 test "a circle is listed, and gets no cards" with scenarios {
   with_tool(() => {
     expect run_command("write circle") == refusal(1, circle_message)
+    expect run_command("compare circle") == refusal(1, circle_message)
     expect run_command("write circle --out cards") == refusal(1, circle_message)
     expect read_file("cards") == "last week's cards"
   })
@@ -91,4 +92,21 @@ test "whatever fails, the card file is the old one or the new one" with scenario
 
 test "two runs that save one file act as if one ran after the other" with scenarios {
   with_tool(() => check_concurrent("write pair --out cards", "write single --out cards"))
+}
+
+const trench: [u8] = embed "../examples/trench.txt"
+
+test "the comparison shows what the old writer loses" with scenarios {
+  with_tool(() => {
+    write_file("trench", trench)
+    expected = """
+      The observations imply 32 earlier-and-later pairs.
+      Old writer: 10 cards, 29 pairs recovered, 3 lost, 0 invented
+      New writer: 11 cards, 32 pairs recovered, 0 lost, 0 invented
+
+      Recovered only from the new cards:
+        10 is later than 14, 20, 120
+      """
+    expect run_command("compare trench") == CommandResult { stdout: "{expected}\n" }
+  })
 }

@@ -80,3 +80,14 @@ pub fn Order.is_same_as(self, other: Order) -> Bool {
     mine.has_all(other.earlier[layer]) and other.earlier[layer].has_all(mine)
   }
 }
+
+// The layers that this order puts earlier than `later`, and `other` doesn't.
+pub fn Order.missing_from(self, other: Order, later: Layer) -> BitSet {
+  claim every layer: Layer {
+    result.has(layer) == (@has(layer, later) and not other.has(layer, later))
+  }
+
+  var layers = copy @earlier[later]
+  layers.remove_all(other.earlier[later])
+  layers
+}
