@@ -1,4 +1,5 @@
 // A site's layers, and what was observed about them, as read from an observations file.
+import printf
 
 pub const max_name_size = 8  // This is the width of a slot on a card.
 
@@ -34,7 +35,10 @@ pub fn BadLine.message(self) -> Text {
   match @mistake {
     :not_an_observation =>
       "line {@line}: expected A above B, A below B, A same as B, or a layer by itself"
-    :bad_name(word) => "line {@line}: \"{word}\" can't go on a card: a name has at most {max_name_size} of A-Z a-z 0-9 . - _ /"
+    :bad_name(word) => {
+      rule = "a name has at most {max_name_size} of A-Z a-z 0-9 . - _ /"
+      "line {@line}: \"{printf.replace_control_chars(word)}\" can't go on a card: {rule}"
+    }
   }
 }
 

@@ -38,3 +38,7 @@ expect Site.parse("").names.is_empty()
 test "any text is either read or refused" (text: Text) {
   _ = Site.parse(text) catch _ {}
 }
+
+test "a bad name can't send codes to the terminal" {
+  expect not BadLine { line: 1, mistake: :bad_name("\x1b[8mx") }.message().contains("\x1b")
+}
