@@ -32,3 +32,10 @@ test "an empty site has nothing to list" {
     "New writer: 0 cards, 0 pairs recovered, 0 lost, 0 invented",
   ]
 }
+
+test "the old writer reads every form of file that the new one does" {
+  end = each("\n", "\r\n", "\r")
+  text = "\u{feff}1\tabove 2 # \u{2028}2 above 1{end}{end}# a pit{end}2 same \x0c as 3{end}4"
+  expect report_of(text, text)
+    .contains("Old writer: 4 cards, 2 pairs recovered, 0 lost, 0 invented")
+}
