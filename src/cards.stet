@@ -132,7 +132,10 @@ fn cards_of(layer: Layer, neighbors: Neighbors) -> List<Card> {
     },
   })
 
+  // This is the card and the slot where each above link ends up.
   prove every i, other in above { cards[i / above_slots].slots.above[i % above_slots] == other }
+
+  // And this is where each below link does.
   prove every i, other in below { cards[i / below_slots].slots.below[i % below_slots] == other }
   cards
 }

@@ -69,17 +69,17 @@ pub fn without_implied(links: [Link], group_count: Size) -> List<Link> {
 
   var kept = List<Link>(), beneath = List.filled(group_count, BitSet.new())
   for at, link in ordered {
-    invariant beneath.size == group_count
     invariant every each in kept { ordered[..at].has(each) }
     invariant every from in 0..group_count {
       every to: Size { beneath[from].has(to) == leads_down(kept, from, to) }
     }
 
     invariant give_the_same_order(kept, ordered[..at])
+
+    // Because of the sort, a link that's kept is never implied by one that comes later.
     invariant has_none_implied(kept)
 
     proof all_chains_after_adding(kept, link)
-    proof all_chains_after_adding(ordered[..at], link)
     prove ordered[..at + 1] == ordered[..at] + [link]
     if beneath[link.upper_group].has(link.lower_group) {
       proof skipping_an_implied_link(kept, ordered[..at], link)

@@ -59,8 +59,6 @@ proof fn adding_a_needed_link(links: [Link], top: Link) {
   prove every link in links { not is_bypassed(links, link, top) } by {
     chains_go_down(links, top.lower_group, link.lower_group)
   }
-
-  prove every link in links { not is_bypassed(links, top, link) }
 }
 
 spec fn is_taken_before(a: Link, b: Link) -> Bool {
@@ -109,7 +107,6 @@ proof fn skipping_an_implied_link(kept: [Link], seen: [Link], top: Link) {
       leads_down(seen + [top], from, to) == leads_down(seen, from, to)
     }
   } by {
-    adding_at_the_top(seen, top, from, to)
     chains_join(seen, top.upper_group, top.lower_group, to)
   }
 }
