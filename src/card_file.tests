@@ -1,4 +1,5 @@
 import random
+import ./digs { Dig }
 import ./model { Note }
 import ./old_programs { OldPrograms }
 
@@ -23,6 +24,14 @@ test "the old reader recovers them from crowded cards too" (seed: u32) {
   }
 
   expect_the_models_pairs(notes)
+}
+
+test "the old reader recovers them on large sites too" (seed: u32) {
+  dig = Dig.draw(seed)
+  known = dig.deduce()
+  file = CardFile.of(Site.parse(dig.file()))
+  expect file.recovered.earlier.map(layers => layers.list())
+    == List.filled_by(dig.names.size, layer => known.earlier_than(layer))
 }
 
 test "cards are withheld if the reader loses, adds or reverses a pair" {
