@@ -1,3 +1,5 @@
+import random
+import ./digs { Dig }
 import ./groups
 import ./model { Note }
 
@@ -23,6 +25,35 @@ test "a fourth link goes on a continuation card" {
     "10      1                               1",
     "LONGNAME1       1",
   ])
+}
+
+test "a fourth below link goes on a continuation card too" {
+  expect cards_for("LONGNAME below 10\nLONGNAME below 2\n3 above LONGNAME\n12345678 above LONGNAME")
+    == deck([
+      "2       1       LONGNAME",
+      "3       1       LONGNAME",
+      "10      1       LONGNAME",
+      "123456781       LONGNAME",
+      "LONGNAME1                               2       3       10",
+      "LONGNAME2                               12345678",
+    ])
+}
+
+test "a layer gets just the cards that its fullest kind of slot needs" {
+  (above, below) = (each(0, 3, 4, 6, 7, 31), each(0, 3, 4, 6, 7, 31))
+  lines =
+    List.filled_by(above, i => "x above a{i}\n") + List.filled_by(below, i => "x below b{i}\n")
+  cards = cards_for("x same as w\nx same as y\n" + lines.join(""))
+    .lines()
+    .filter(card => card.starts_with("x "))
+    .map(card => "{card}")
+  expect cards.size == max((max(above, below) + 2) / 3, 1)
+  for index, card in cards { expect card[8..16].trim() == "{index + 1}" }
+  expect cards.map(card => card[16..40]).join("").words().map(word => "{word}")
+    == List.filled_by(above, i => "a{i}")
+  expect cards.map(card => card[40..64]).join("").words().map(word => "{word}")
+    == List.filled_by(below, i => "b{i}")
+  expect cards.map(card => card[64..]).join("").trim_end() == "w       y"
 }
 
 test "equivalent layers are chained, and need no continuation card" {
@@ -64,4 +95,14 @@ test "printed links match, keep the whole order, and are all needed" (drawn: Lis
 test "the order of the observations doesn't change the cards" (drawn: List<Note>) {
   notes = model.without_circles(drawn)
   expect cards_for(model.file_of(notes)) == cards_for(model.file_of(notes.reversed()))
+}
+
+test "a large site gets the model's cards, however its lines are ordered and worded" (seed: u32) {
+  var dig = Dig.draw(seed), rng = random.new(seed)
+  expected = dig.cards().map(card => "{card}\n").join("")
+  expect cards_for(dig.file()) == expected
+
+  rng.shuffle(edit dig.notes)
+  dig.notes = dig.notes.map(note => if rng.chance(0.5) { note.turned() } else { note })
+  expect cards_for(dig.file()) == expected
 }

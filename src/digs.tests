@@ -85,7 +85,66 @@ pub fn Dig.deduce(self) -> Known {
   known
 }
 
+pub fn layers_up_to(count: Size) -> List<Size> { List.filled_by(count, layer => Size(layer)) }
+
 // The layers that are earlier than this one.
 pub fn Known.earlier_than(self, layer: Size) -> List<Size> {
-  List.filled_by(@later.size, other => Size(other)).filter(other => @later[layer][other])
+  layers_up_to(@later.size).filter(other => @later[layer][other])
+}
+
+// The (upper, lower) pairs that need a slot, in filing order. Those are the observed ones with no
+// layer in between, and no earlier one between equivalent layers.
+fn Dig.needed_links(self, known: Known) -> List<(Size, Size)> {
+  downward = (@notes + @notes.map(note => note.turned())).filter(note => note.kind is :above)
+  var needed = List<(Size, Size)>()
+  for (upper, lower) in downward.map(note => (note.subject, note.other)).sorted() {
+    if any layer in 0..@names.size { known.later[upper][layer] and known.later[layer][lower] } {
+      continue
+    }
+
+    if needed.any(((a, b)) => known.same[a][upper] and known.same[b][lower]) { continue }
+    needed.push((upper, lower))
+  }
+
+  needed
+}
+
+// The cards that README.md and NOTES.md ask for.
+pub fn Dig.cards(self) -> List<Text> {
+  known = @deduce()
+  needed = @needed_links(known)
+  var cards = List<Text>()
+  for layer, name in @names {
+    above = needed.filter(link => link.0 == layer).map(link => link.1)
+    below = needed.filter(link => link.1 == layer).map(link => link.0)
+    equals = layers_up_to(@names.size).filter(other => known.same[layer][other])
+    before = equals.filter(other => other < layer)
+    after = equals.filter(other => other > layer)
+    same = before.last_items(1) + after.first_items(1)
+    var done = 0
+    while done == 0 or done * 3 < max(above.size, below.size) {
+      var fields = [name, "{done + 1}"].map(text => "{text}")
+      for (layers, slots) in [(above, 3), (below, 3), (same, 2)] {
+        for slot in 0..slots {
+          fields.push(layers.get(done * slots + slot).map(other => @names[other]) else "")
+        }
+      }
+
+      cards.push(fields.map(field => field.pad_end(8)).join(""))
+      done += 1
+    }
+  }
+
+  cards
+}
+
+test "drawn sites often need continuation cards of each kind, with full-width names" {
+  var continued = List<Text>()
+  for seed in 0..10 {
+    continued += Dig.draw(u32(seed)).cards().filter(card => card[8..16].trim() != "1")
+  }
+
+  for last_column in [23, 39, 47, 63] {
+    expect continued.count(card => card[last_column] != ' ') >= 5
+  }
 }
