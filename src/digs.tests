@@ -148,3 +148,16 @@ test "drawn sites often need continuation cards of each kind, with full-width na
     expect continued.count(card => card[last_column] != ' ') >= 5
   }
 }
+
+// What's left after the old writer, which loses a note if there's no slot for it on either card.
+pub fn Dig.on_old_cards(self) -> Dig {
+  var written = List<Note>()
+  for note in @notes {
+    for side in [note, note.turned()] {
+      used = written.count(each => each.subject == side.subject and each.kind == side.kind)
+      if used < (if side.kind is :same { 2 } else { 3 }) { written.push_unique(side) }
+    }
+  }
+
+  Dig { names: @names, notes: written }
+}

@@ -1,4 +1,5 @@
 // These tests run the real main, and the real Python, on a simulated machine.
+import glue
 import server/scenarios {
   CommandResult, check_all_or_nothing, check_concurrent, read_file, run_command, write_file,
 }
@@ -108,5 +109,22 @@ test "the comparison shows what the old writer loses" with scenarios {
         10 is later than 14, 20, 120
       """
     expect run_command("compare trench") == CommandResult { stdout: "{expected}\n" }
+  })
+}
+
+test "nothing is compared if the old writer fails" with scenarios {
+  OldPrograms.write_cards.answer_next(glue.LibraryError { message: "out of ink" })
+  with_tool(() => {
+    expect run_command("compare pair") == refusal(4, "the old writer failed: out of ink")
+  })
+}
+
+test "nothing is compared if the old cards are of other layers" with scenarios {
+  OldPrograms.write_cards.answer_next(pair_cards)
+  with_tool(() => {
+    expect run_command("compare single") == refusal(
+      4,
+      "the old reader can't read the old cards: it finds other layers than the site's",
+    )
   })
 }

@@ -29,6 +29,16 @@ printf '2 is earlier than 1\n3 is earlier than 1\n' | diff - out
 ln -s site link
 expect_exit 2 "$PROGRAM" write site --out link
 expect_text err 'would overwrite the observations'
+ln site second_name
+expect_exit 2 "$PROGRAM" write site --out second_name
+printf '1 above 2\n3 same as 2\n' | diff - site
+
+# Output that's lost is never a success.
+if [ -w /dev/full ]; then
+  for command in write compare; do
+    expect_exit 3 sh -c '"$PROGRAM" "$0" site > /dev/full' "$command"
+  done
+fi
 
 echo '3 above 1' >> site
 expect_exit 1 "$PROGRAM" write site
@@ -36,3 +46,4 @@ expect_text err 'line 3: 3 above 1'
 
 expect_exit 0 "$PROGRAM" --help
 expect_text out usage
+expect_exit 2 "$PROGRAM" write
