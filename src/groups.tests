@@ -1,3 +1,5 @@
+import random
+import ./digs { Dig }
 import ./model { Note }
 
 // The line numbers of each circle's observations.
@@ -43,4 +45,83 @@ test "layers share a group just if they're the same" (drawn: List<Note>) {
   for a, row in model.deduce(notes) {
     for b, known in row { expect (groups[a] == groups[b]) == (known is :same) }
   }
+}
+
+test "layers share a group just if they're the same, on large sites too" (seed: u32) {
+  dig = Dig.draw(seed)
+  groups = group_layers(Site.parse(dig.file()))
+  expect groups.map(mine => groups.map(other => mine == other)) == dig.deduce().same
+}
+
+// A drawn site with a few wrong observations anywhere in its file, which often make circles.
+fn muddled(seed: u32) -> Dig {
+  var dig = Dig.draw(seed), rng = random.stream(seed, 1)
+  for _ in 0..1 + rng.below(6) {
+    (subject, other) = (rng.below(dig.names.size), rng.below(dig.names.size))
+    kind = digs.Kind.all[rng.below(3)]
+    dig.notes.insert(rng.below(dig.notes.size + 1), digs.Note { subject, kind, other })
+  }
+
+  dig
+}
+
+// How many notes it takes to go round from this one, which goes down, back to its upper layer.
+fn shortest_way_round(dig: Dig, first: digs.Note) -> Int {
+  moves = (dig.notes + dig.notes.map(note => note.turned())).filter(note => note.kind != :below)
+  var reached = Set.of([first.other]), count = 1
+  while not reached.has(first.subject) {
+    reached.extend(moves.filter(move => reached.has(move.subject)).map(move => move.other))
+    count += 1
+  }
+
+  count
+}
+
+test "each tangle is shown by the shortest circle through its first above or below line" (
+  seed: u32,
+) {
+  dig = muddled(seed)
+  known = dig.deduce()
+
+  // The first line of each circle, and how many it has.
+  var expected = List<(Int, Int)>(), shown = List<Size>()
+  for index, note in dig.notes {
+    down = if note.kind is :below { note.turned() } else { note }
+    if down.kind is :same or not known.later[down.other][down.subject] { continue }
+    if shown.any(layer => known.later[layer][down.subject] and known.later[down.subject][layer]) {
+      continue
+    }
+
+    shown.push(down.subject)
+    expected.push((index + 1, shortest_way_round(dig, down)))
+  }
+
+  circles = circles_in(dig.file())
+  expect circles.map(lines => (lines[0], Int(lines.size))) == expected
+  for lines in circles {
+    alone = Dig { ..dig, notes: lines.map(line => dig.notes[line - 1]) }.deduce()
+    expect any layer, row in alone.later { row[layer] }
+  }
+}
+
+test "the message quotes every line of every circle" (seed: u32) {
+  dig = muddled(seed)
+  site = Site.parse(dig.file())
+  _ = group_layers(site) catch e {
+    var expected = "the sequence is circular. At least one observation in each circle is wrong."
+    for index, lines in circles_in(dig.file()) {
+      expected.add("\nCircle {index + 1}:")
+      for line in lines {
+        expected.add("\n  line {line}: {dig.line(dig.notes[line - 1])}")
+      }
+    }
+
+    expect e.message(site) == expected
+    return
+  }
+}
+
+test "muddled sites have no circle, one or several" {
+  counts = List.filled_by(60, seed => circles_in(muddled(u32(seed)).file()).size)
+  expect counts.has(0) and counts.has(1) and counts.any(count => count > 1)
 }

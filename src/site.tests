@@ -1,3 +1,6 @@
+import random
+import ./digs { Dig }
+
 fn quoted(text: Str) -> List<Text> {
   site = Site.parse(text)
   site.observations.map(observation => site.quote(observation))
@@ -41,4 +44,46 @@ test "any text is either read or refused" (text: Text) {
 
 test "a bad name can't send codes to the terminal" {
   expect not BadLine { line: 1, mistake: :bad_name("\x1b[8mx") }.message().contains("\x1b")
+}
+
+test "a layer can be named after a relation" {
+  expect quoted("above above below\nsame same as as")
+    == ["line 1: above above below", "line 2: same same as as"]
+}
+
+test "a name may hold just the characters that README.md lists" {
+  allowed = "ABCDEFGHIJKLMNOPQRSTUVWXYZabcdefghijklmnopqrstuvwxyz0123456789.-_/"
+  for code in 0..256 {
+    name = "a{Char(u8(code))}b"
+    expect (Name.of(name) is not none) == (code < 128 and allowed.has(u8(code)))
+  }
+}
+
+test "every observation of an untidy file is read, with its own line number" (seed: u32) {
+  dig = Dig.draw(seed)
+  var rng = random.stream(seed, 1), text = "", line = 0
+  var expected = List<Observation>()
+  for note in dig.notes {
+    if rng.chance(0.2) {
+      text.add([" \n", "# 1 above 2\r", " \t\r\n"][rng.below(3)])
+      line += 1
+    }
+
+    text.add(["", " ", "\t"][rng.below(3)])
+    text.add(dig.line(note).replace(" ", [" ", "\t", "   "][rng.below(3)]))
+    text.add(["", " ", " # x below y", "\t#é"][rng.below(4)])
+    text.add(["\n", "\r", "\r\n"][rng.below(3)])
+    line += 1
+    relation = match note.kind {
+      :above => Relation.above
+      :below => :below
+      :same => :same_as
+    }
+
+    expected.push(Observation { line, subject: note.subject, relation, other: note.other })
+  }
+
+  site = Site.parse(text + dig.names.reversed().join("\n"))
+  expect site.names.map(name => "{name}") == dig.names
+  expect site.observations == expected
 }
