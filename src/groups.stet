@@ -1,17 +1,7 @@
 // Groups equivalent layers and ranks the groups, or finds the circles that make that impossible.
 import graph
+import ./sequence { holds, is_grouping, is_same }
 import ./site { Layer, Observation, Site }
-
-// Whether an observation is true if each layer has this date. Greater dates are later.
-pub spec fn holds(observation: Observation, dates: [Int]) -> Bool {
-  subject = dates.get(observation.subject) else return false
-  other = dates.get(observation.other) else return false
-  match observation.relation {
-    :above => subject > other
-    :below => subject < other
-    :same_as => subject == other
-  }
-}
 
 // A move along an observation, either down or across to an equivalent layer.
 pub data Step { from: Layer, to: Layer, observation: Observation }
@@ -69,6 +59,9 @@ pub fn group_layers(site: Site) -> List<Size> {
     result.size == site.names.size and every each in site.observations { holds(each, result) }
   }
 
+  // **Layers share a group just if they were observed to be the same,** directly or through others.
+  claim if succeeds { is_grouping(site.observations, result) }
+
   // A refusal comes with a circle of the site's own observations.
   claim if fails Contradiction { circles } {
     circles.size > 0 and every circle in circles {
@@ -87,7 +80,38 @@ pub fn group_layers(site: Site) -> List<Size> {
     panic("components are numbered after those that they reach")
   }
 
+  if not groups_only_equivalents(site, groups) {
+    panic("without a circle, a component's layers are joined by same as steps")
+  }
+
+  proof sequence.same_layers_have_one_date(site.observations, groups)
   groups
+}
+
+// Nothing is proved about the library's components, so this works out the equivalents again.
+fn groups_only_equivalents(site: Site, groups: [Size]) -> Bool {
+  claim if result {
+    every a, group in groups {
+      every b, other in groups {
+        if group == other { is_same(site.observations, a, b) }
+      }
+    }
+  }
+
+  proof sequence.same_is_an_equivalence(site.observations)
+  var equivalents = graph.UnionFind.new()
+  for each in site.observations {
+    invariant every layer: Layer {
+      is_same(site.observations, layer, equivalents.smallest_in_set(layer))
+    }
+
+    if each.relation is :same_as { _ = equivalents.union(each.subject, each.other) }
+  }
+
+  roots = equivalents.labels(groups.size)
+  var root_of_group = List.filled(groups.size, Size(0))
+  for layer, group in groups { root_of_group[group] = roots[layer] }
+  every layer, group in groups { roots[layer] == root_of_group[group] }
 }
 
 fn is_in_order(observation: Observation, groups: [Size]) -> Bool {

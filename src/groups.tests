@@ -125,3 +125,10 @@ test "muddled sites have no circle, one or several" {
   counts = List.filled_by(60, seed => circles_in(muddled(u32(seed)).file()).size)
   expect counts.has(0) and counts.has(1) and counts.any(count => count > 1)
 }
+
+test "a grouping that ties layers which weren't observed to be the same is noticed" {
+  site = Site.parse("0 same as 1\n1 same as 2\n3\n4 same as 5")
+  expect groups_only_equivalents(site, [0, 0, 0, 1, 2, 2])
+  expect not groups_only_equivalents(site, [0, 0, 0, 0, 2, 2])
+  expect not groups_only_equivalents(site, [0, 0, 0, 1, 0, 0])
+}

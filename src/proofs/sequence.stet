@@ -1,0 +1,131 @@
+part of sequence
+
+proof fn same_by(observations: [Observation], a: Layer, b: Layer, length: Length) {
+  claim if is_same_within(observations, a, b, length.steps) { is_same(observations, a, b) }
+}
+
+pub proof fn same_as_itself(observations: [Observation], a: Layer) {
+  claim is_same(observations, a, a)
+
+  same_by(observations, a, a, Length { steps: 0 })
+}
+
+pub proof fn same_after_a_step(observations: [Observation], a: Layer, next: Layer, b: Layer) {
+  require seen_same(observations, a, next), is_same(observations, next, b)
+  claim is_same(observations, a, b)
+
+  prove every length: Length {
+    if is_same_within(observations, next, b, length.steps) { is_same(observations, a, b) }
+  } by {
+    same_by(observations, a, b, Length { steps: max(length.steps, 0) + 1 })
+  }
+}
+
+// Layers that a chain joins are the same as the same layers.
+proof fn same_within_passes_on(
+  observations: [Observation],
+  a: Layer,
+  b: Layer,
+  c: Layer,
+  steps: Int,
+) {
+  decreases steps
+  require is_same_within(observations, a, b, steps)
+  claim is_same(observations, a, c) == is_same(observations, b, c)
+
+  prove every next: Layer {
+    if steps > 0
+        and seen_same(observations, a, next)
+        and is_same_within(observations, next, b, steps - 1) {
+      is_same(observations, a, c) == is_same(observations, b, c)
+    }
+  } by {
+    same_within_passes_on(observations, next, b, c, steps - 1)
+    if is_same(observations, next, c) { same_after_a_step(observations, a, next, c) }
+    if is_same(observations, a, c) { same_after_a_step(observations, next, a, c) }
+  }
+}
+
+pub proof fn same_passes_on(observations: [Observation], a: Layer, b: Layer, c: Layer) {
+  claim if is_same(observations, a, b) {
+    is_same(observations, a, c) == is_same(observations, b, c)
+  }
+
+  prove every length: Length {
+    if is_same_within(observations, a, b, length.steps) {
+      is_same(observations, a, c) == is_same(observations, b, c)
+    }
+  } by {
+    same_within_passes_on(observations, a, b, c, length.steps)
+  }
+}
+
+pub proof fn same_is_an_equivalence(observations: [Observation]) {
+  claim every a: Layer { is_same(observations, a, a) } by { same_as_itself(observations, a) }
+  claim every a: Layer {
+    every b: Layer {
+      if seen_same(observations, a, b) { is_same(observations, a, b) }
+    }
+  } by {
+    same_as_itself(observations, b)
+    same_after_a_step(observations, a, b, b)
+  }
+
+  claim every a: Layer {
+    every b: Layer { is_same(observations, a, b) == is_same(observations, b, a) }
+  } by {
+    same_as_itself(observations, a)
+    same_as_itself(observations, b)
+    same_passes_on(observations, a, b, a)
+    same_passes_on(observations, b, a, b)
+  }
+
+  claim every a: Layer {
+    every b: Layer {
+      every c: Layer {
+        if is_same(observations, a, b) and is_same(observations, b, c) {
+          is_same(observations, a, c)
+        }
+      }
+    }
+  } by {
+    same_passes_on(observations, a, b, c)
+  }
+}
+
+proof fn same_within_has_one_date(
+  observations: [Observation],
+  dates: [Int],
+  a: Layer,
+  b: Layer,
+  steps: Int,
+) {
+  decreases steps
+  require all_hold(observations, dates), is_same_within(observations, a, b, steps)
+  claim dates.get(a) == dates.get(b)
+
+  prove every next: Layer {
+    if steps > 0
+        and seen_same(observations, a, next)
+        and is_same_within(observations, next, b, steps - 1) {
+      dates.get(a) == dates.get(b)
+    }
+  } by {
+    same_within_has_one_date(observations, dates, next, b, steps - 1)
+  }
+}
+
+pub proof fn same_layers_have_one_date(observations: [Observation], dates: [Int]) {
+  require all_hold(observations, dates)
+  claim every a: Layer {
+    every b: Layer {
+      if is_same(observations, a, b) { dates.get(a) == dates.get(b) }
+    }
+  } by {
+    prove every length: Length {
+      if is_same_within(observations, a, b, length.steps) { dates.get(a) == dates.get(b) }
+    } by {
+      same_within_has_one_date(observations, dates, a, b, length.steps)
+    }
+  }
+}
