@@ -1,5 +1,5 @@
 // Fits links into the slots of cards, in the layout of legacy/card_layout.py.
-import ./links { Link }
+import ./links { Link, is_linked }
 import ./site { Layer, Name }
 
 const field_width = 8
@@ -28,10 +28,6 @@ spec fn says_above(cards: [Card], layer: Layer, other: Layer) -> Bool {
 
 spec fn says_below(cards: [Card], layer: Layer, other: Layer) -> Bool {
   any card in cards { card.layer == layer and card.slots.below.has(other) }
-}
-
-spec fn is_linked(links: [Link], upper: Layer, lower: Layer) -> Bool {
-  any link in links { link.upper == upper and link.lower == lower }
 }
 
 // `groups` has each layer's group.

@@ -1,6 +1,7 @@
 // The above-and-below links between a site's groups, and which of them the cards need.
 import bitset { BitSet }
-import ./site { Layer, Site }
+import ./sequence { is_grouping, is_later, seen_above }
+import ./site { Layer, Observation, Site }
 
 part proofs/links
 
@@ -36,7 +37,47 @@ pub spec fn give_the_same_order(a: [Link], b: [Link]) -> Bool {
   }
 }
 
+pub spec fn is_linked(links: [Link], upper: Layer, lower: Layer) -> Bool {
+  any link in links { link.upper == upper and link.lower == lower }
+}
+
+// Whether each link has the groups of its own two layers.
+pub spec fn are_between(links: [Link], groups: [Size]) -> Bool {
+  every link in links {
+    groups.get(link.upper) == link.upper_group and groups.get(link.lower) == link.lower_group
+  }
+}
+
+// Whether the links are the above and below observations, with none missing and none added.
+pub spec fn are_those_of(links: [Link], observations: [Observation]) -> Bool {
+  every upper: Layer {
+    every lower: Layer {
+      is_linked(links, upper, lower) == seen_above(observations, upper, lower)
+    }
+  }
+}
+
+// Whether the chains of links between groups give exactly the observations' pairs of layers.
+pub spec fn give_the_pairs_of(links: [Link], groups: [Size], observations: [Observation]) -> Bool {
+  every later: Layer {
+    every earlier: Layer {
+      is_later(observations, later, earlier)
+        == (later < groups.size
+          and earlier < groups.size
+          and leads_down(links, groups[later], groups[earlier]))
+    }
+  }
+}
+
 pub fn observed_links(site: Site, groups: [Size]) -> List<Link> {
+  proved require is_grouping(site.observations, groups)
+  claim are_between(result, groups), are_those_of(result, site.observations)
+
+  // **The links have the site's order.**
+  claim give_the_pairs_of(result, groups, site.observations) by {
+    links_give_the_pairs(result, groups, site.observations)
+  }
+
   site.observations.filter(each => each.relation != :same_as).map(each => {
     (upper, lower) = each.upper_and_lower()
     Link { upper, lower, upper_group: groups[upper], lower_group: groups[lower] }

@@ -35,6 +35,30 @@ spec fn is_same_within(observations: [Observation], a: Layer, b: Layer, steps: I
     })
 }
 
+// **The earlier-and-later pairs.** A chain of observations leads down from one layer to the other.
+// It has at least one above or below, and may cross to an equivalent layer at any point.
+pub spec fn is_later(observations: [Observation], later: Layer, earlier: Layer) -> Bool {
+  any length: Length { is_later_within(observations, later, earlier, length.steps) }
+}
+
+spec fn is_later_within(
+  observations: [Observation],
+  later: Layer,
+  earlier: Layer,
+  steps: Int,
+) -> Bool {
+  decreases steps
+
+  steps > 0 and any upper: Layer {
+    any lower: Layer {
+      is_same(observations, later, upper)
+        and seen_above(observations, upper, lower)
+        and (is_same(observations, lower, earlier)
+          or is_later_within(observations, lower, earlier, steps - 1))
+    }
+  }
+}
+
 // Whether an observation is true if each layer has this date. Greater dates are later.
 pub spec fn holds(observation: Observation, dates: [Int]) -> Bool {
   subject = dates.get(observation.subject) else return false
@@ -54,5 +78,24 @@ pub spec fn all_hold(observations: [Observation], dates: [Int]) -> Bool {
 pub spec fn is_grouping(observations: [Observation], groups: [Size]) -> Bool {
   all_hold(observations, groups) and every a, group in groups {
     every b, other in groups { (group == other) == is_same(observations, a, b) }
+  }
+}
+
+// **No pair is made up.** Each is in that order under every dating that fits the observations.
+pub proof fn every_dating_agrees(
+  observations: [Observation],
+  dates: [Int],
+  later: Layer,
+  earlier: Layer,
+) {
+  require all_hold(observations, dates), is_later(observations, later, earlier)
+  claim later < dates.size and earlier < dates.size and dates[later] > dates[earlier]
+
+  prove every length: Length {
+    if is_later_within(observations, later, earlier, length.steps) {
+      later < dates.size and earlier < dates.size and dates[later] > dates[earlier]
+    }
+  } by {
+    later_within_has_a_later_date(observations, dates, later, earlier, length.steps)
   }
 }

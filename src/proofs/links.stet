@@ -110,3 +110,104 @@ proof fn skipping_an_implied_link(kept: [Link], seen: [Link], top: Link) {
     chains_join(seen, top.upper_group, top.lower_group, to)
   }
 }
+
+proof fn a_chain_is_a_pair(
+  links: [Link],
+  groups: [Size],
+  observations: [Observation],
+  later: Layer,
+  earlier: Layer,
+) {
+  require later < groups.size, earlier < groups.size
+  decreases groups[later]
+  require is_grouping(observations, groups),
+    are_between(links, groups),
+    are_those_of(links, observations)
+  require leads_down(links, groups[later], groups[earlier])
+  claim is_later(observations, later, earlier)
+
+  prove every link in links {
+    if link.upper_group == groups[later]
+        and (link.lower_group == groups[earlier]
+          or leads_down(links, link.lower_group, groups[earlier])) {
+      is_later(observations, later, earlier)
+    }
+  } by {
+    if link.lower_group != groups[earlier] {
+      a_chain_is_a_pair(links, groups, observations, link.lower, earlier)
+    }
+
+    prove is_linked(links, link.upper, link.lower)
+    sequence.later_after_a_step(observations, later, link.upper, link.lower, earlier)
+  }
+}
+
+proof fn a_pair_is_a_chain(
+  links: [Link],
+  groups: [Size],
+  observations: [Observation],
+  later: Layer,
+  earlier: Layer,
+) {
+  require later < groups.size, earlier < groups.size
+  decreases groups[later]
+  require is_grouping(observations, groups),
+    are_between(links, groups),
+    are_those_of(links, observations)
+  require is_later(observations, later, earlier)
+  claim leads_down(links, groups[later], groups[earlier])
+
+  sequence.later_has_a_first_step(observations, later, earlier)
+  prove every link in links {
+    if link.upper_group == groups[later] and is_later(observations, link.lower, earlier) {
+      leads_down(links, link.lower_group, groups[earlier])
+    }
+  } by {
+    a_pair_is_a_chain(links, groups, observations, link.lower, earlier)
+  }
+
+  prove every upper: Layer {
+    every lower: Layer {
+      if sequence.is_same(observations, later, upper)
+          and seen_above(observations, upper, lower)
+          and (sequence.is_same(observations, lower, earlier)
+            or is_later(observations, lower, earlier)) {
+        leads_down(links, groups[later], groups[earlier])
+      }
+    }
+  } by {
+    prove is_linked(links, upper, lower)
+  }
+}
+
+pub proof fn links_give_the_pairs(links: [Link], groups: [Size], observations: [Observation]) {
+  require is_grouping(observations, groups),
+    are_between(links, groups),
+    are_those_of(links, observations)
+  claim give_the_pairs_of(links, groups, observations)
+
+  prove every later: Layer {
+    every earlier: Layer {
+      if is_later(observations, later, earlier) {
+        later < groups.size
+          and earlier < groups.size
+          and leads_down(links, groups[later], groups[earlier])
+      }
+    }
+  } by {
+    sequence.every_dating_agrees(observations, groups, later, earlier)
+    a_pair_is_a_chain(links, groups, observations, later, earlier)
+  }
+
+  prove every later: Layer {
+    every earlier: Layer {
+      if later < groups.size
+          and earlier < groups.size
+          and leads_down(links, groups[later], groups[earlier]) {
+        is_later(observations, later, earlier)
+      }
+    }
+  } by {
+    a_chain_is_a_pair(links, groups, observations, later, earlier)
+  }
+}

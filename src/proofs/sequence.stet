@@ -129,3 +129,72 @@ pub proof fn same_layers_have_one_date(observations: [Observation], dates: [Int]
     }
   }
 }
+
+proof fn later_within_has_a_later_date(
+  observations: [Observation],
+  dates: [Int],
+  later: Layer,
+  earlier: Layer,
+  steps: Int,
+) {
+  decreases steps
+  require all_hold(observations, dates), is_later_within(observations, later, earlier, steps)
+  claim later < dates.size and earlier < dates.size and dates[later] > dates[earlier]
+
+  same_layers_have_one_date(observations, dates)
+  prove every lower: Layer {
+    if steps > 0 and is_later_within(observations, lower, earlier, steps - 1) {
+      lower < dates.size and earlier < dates.size and dates[lower] > dates[earlier]
+    }
+  } by {
+    later_within_has_a_later_date(observations, dates, lower, earlier, steps - 1)
+  }
+}
+
+proof fn later_by(observations: [Observation], later: Layer, earlier: Layer, length: Length) {
+  claim if is_later_within(observations, later, earlier, length.steps) {
+    is_later(observations, later, earlier)
+  }
+}
+
+pub proof fn later_after_a_step(
+  observations: [Observation],
+  later: Layer,
+  upper: Layer,
+  lower: Layer,
+  earlier: Layer,
+) {
+  require is_same(observations, later, upper), seen_above(observations, upper, lower)
+  require is_same(observations, lower, earlier) or is_later(observations, lower, earlier)
+  claim is_later(observations, later, earlier)
+
+  later_by(observations, later, earlier, Length { steps: 1 })
+  prove every length: Length {
+    if is_later_within(observations, lower, earlier, length.steps) {
+      is_later(observations, later, earlier)
+    }
+  } by {
+    later_by(observations, later, earlier, Length { steps: length.steps + 1 })
+  }
+}
+
+pub proof fn later_has_a_first_step(observations: [Observation], later: Layer, earlier: Layer) {
+  require is_later(observations, later, earlier)
+  claim any upper: Layer {
+    any lower: Layer {
+      is_same(observations, later, upper)
+        and seen_above(observations, upper, lower)
+        and (is_same(observations, lower, earlier) or is_later(observations, lower, earlier))
+    }
+  }
+
+  prove every length: Length {
+    every lower: Layer {
+      if is_later_within(observations, lower, earlier, length.steps - 1) {
+        is_later(observations, lower, earlier)
+      }
+    }
+  } by {
+    later_by(observations, lower, earlier, Length { steps: length.steps - 1 })
+  }
+}
