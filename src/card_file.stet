@@ -4,7 +4,8 @@ import ./cards { Deck }
 import ./groups
 import ./links
 import ./order { Order, Unreadable }
-import ./site { Site }
+import ./sequence { have_the_same_pairs, is_grouping, is_same, seen_above }
+import ./site { Layer, Site }
 
 // `recovered` is what the old reader made of `text`.
 pub type CardFile {
@@ -17,8 +18,7 @@ pub type CardFile {
 
 pub fn CardFile.of(site: Site) -> CardFile {
   layer_groups = groups.group_layers(site)
-  needed = links.without_implied(links.observed_links(site, layer_groups), layer_groups.size)
-  text = Deck.of(layer_groups, needed).text(site.names)
+  text = deck_for(site, layer_groups).text(site.names)
 
   recovered = Order.recovered_from(text, site)
   implied = Order.implied_by(site)
@@ -27,4 +27,32 @@ pub fn CardFile.of(site: Site) -> CardFile {
   }
 
   CardFile { text, implied, recovered }
+}
+
+fn deck_for(site: Site, layer_groups: [Size]) -> Deck {
+  proved require is_grouping(site.observations, layer_groups)
+
+  // **The cards imply exactly the pairs that the observations do.**
+  claim have_the_same_pairs(result.observations(), site.observations)
+
+  // They make the same layers equivalent.
+  claim every a, _ in layer_groups {
+    every b, _ in layer_groups {
+      is_same(result.observations(), a, b) == is_same(site.observations, a, b)
+    }
+  }
+
+  // An above or below link stays on the two layers that it was observed between.
+  claim every upper: Layer {
+    every lower: Layer {
+      if seen_above(result.observations(), upper, lower) {
+        seen_above(site.observations, upper, lower)
+      }
+    }
+  }
+
+  needed = links.without_implied(links.observed_links(site, layer_groups), layer_groups.size)
+  deck = Deck.of(layer_groups, needed)
+  proof links.links_give_the_pairs(needed, layer_groups, deck.observations())
+  deck
 }

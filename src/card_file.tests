@@ -30,6 +30,7 @@ test "the old reader recovers them on large sites too" (seed: u32) {
   dig = Dig.draw(seed)
   known = dig.deduce()
   file = CardFile.of(Site.parse(dig.file()))
+  expect file.text == dig.cards().map(card => "{card}\n").join("")
   expect file.recovered.earlier.map(layers => layers.list())
     == List.filled_by(dig.names.size, layer => known.earlier_than(layer))
 }

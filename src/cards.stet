@@ -1,6 +1,9 @@
 // Fits links into the slots of cards, in the layout of legacy/card_layout.py.
-import ./links { Link, is_linked }
-import ./site { Layer, Name }
+import ./links { Link, are_between, are_those_of, is_linked }
+import ./sequence { is_grouping, seen_above, seen_same }
+import ./site { Layer, Name, Observation }
+
+part proofs/cards
 
 const field_width = 8
 const above_slots = 3
@@ -21,6 +24,10 @@ pub type Deck { cards: List<Card> }
   claim every a: Layer {
     every b: Layer { says_above(@cards, a, b) == says_below(@cards, b, a) }
   }
+  // A same as link is on both cards too.
+  claim every a: Layer {
+    every b: Layer { says_same(@cards, a, b) == says_same(@cards, b, a) }
+  }
 
 spec fn says_above(cards: [Card], layer: Layer, other: Layer) -> Bool {
   any card in cards { card.layer == layer and card.slots.above.has(other) }
@@ -30,6 +37,33 @@ spec fn says_below(cards: [Card], layer: Layer, other: Layer) -> Bool {
   any card in cards { card.layer == layer and card.slots.below.has(other) }
 }
 
+spec fn says_same(cards: [Card], layer: Layer, other: Layer) -> Bool {
+  any card in cards { card.layer == layer and card.slots.same_as.has(other) }
+}
+
+// Whether `next` is the next layer of the same group, in filing order.
+spec fn is_next_in_group(groups: [Size], layer: Layer, next: Layer) -> Bool {
+  layer < next < groups.size
+    and groups[layer] == groups[next]
+    and every between in layer + 1..next { groups[between] != groups[layer] }
+}
+
+spec fn are_chained(groups: [Size], a: Layer, b: Layer) -> Bool {
+  is_next_in_group(groups, a, b) or is_next_in_group(groups, b, a)
+}
+
+// What the cards say, with an observation for each slot that's in use.
+pub spec fn Deck.observations(self) -> [Observation] {
+  @cards.flat_map(card => observations_on(card))
+}
+
+spec fn observations_on(card: Card) -> [Observation] {
+  subject = card.layer
+  card.slots.above.map(other => Observation { line: 0, subject, relation: :above, other })
+    + card.slots.below.map(other => Observation { line: 0, subject, relation: :below, other })
+    + card.slots.same_as.map(other => Observation { line: 0, subject, relation: :same_as, other })
+}
+
 // `groups` has each layer's group.
 pub fn Deck.of(groups: [Size], links: [Link]) -> Deck {
   require links.all(link => link.upper < groups.size and link.lower < groups.size)
@@ -37,6 +71,18 @@ pub fn Deck.of(groups: [Size], links: [Link]) -> Deck {
   // **Every link gets a slot,** and nothing else does.
   claim every a: Layer {
     every b: Layer { says_above(result.cards, a, b) == is_linked(links, a, b) }
+  }
+
+  // A layer's same as slots name the members of its group before and after it, and no others.
+  claim every a: Layer {
+    every b: Layer { says_same(result.cards, a, b) == are_chained(groups, a, b) }
+  }
+
+  // Read as observations, the cards have just these links and these groups.
+  claim if are_between(links, groups) {
+    are_those_of(links, result.observations()) and is_grouping(result.observations(), groups)
+  } by {
+    cards_say_their_links_and_groups(result, links, groups)
   }
 
   above = lists_by_layer(groups.size, links.map(link => (link.upper, link.lower)))
@@ -52,6 +98,10 @@ pub fn Deck.of(groups: [Size], links: [Link]) -> Deck {
       every b: Layer { says_below(cards, a, b) == (a < layer and below[a].has(b)) }
     }
 
+    invariant every a: Layer {
+      every b: Layer { says_same(cards, a, b) == (a < layer and same_as[a].has(b)) }
+    }
+
     cards += cards_of(layer, Neighbors {
       above: above[layer],
       below: below[layer],
@@ -64,8 +114,20 @@ pub fn Deck.of(groups: [Size], links: [Link]) -> Deck {
 
 // Chains each group's layers in filing order, so that two slots are enough for a group of any size.
 fn same_as_pairs(groups: [Size]) -> List<(Layer, Layer)> {
+  claim every a: Layer {
+    every b: Layer { result.has((a, b)) == are_chained(groups, a, b) }
+  }
+
   var pairs = List<(Layer, Layer)>(), latest = Map<Size, Layer>()
   for layer, group in groups {
+    invariant every done in 0..layer { latest.get(groups[done]) is some(last) and last >= done }
+    invariant every key, last in latest { last < layer and groups[last] == key }
+    invariant every a: Layer {
+      every b: Layer {
+        pairs.has((a, b)) == (a < layer and b < layer and are_chained(groups, a, b))
+      }
+    }
+
     if latest.get(group) is some(previous) { pairs.extend([(previous, layer), (layer, previous)]) }
     latest[group] = layer
   }
@@ -106,6 +168,12 @@ fn cards_of(layer: Layer, neighbors: Neighbors) -> List<Card> {
     }
   }
 
+  claim every a: Layer {
+    every b: Layer {
+      says_same(result, a, b) == (a == layer and neighbors.same_as.has(b))
+    }
+  }
+
   // **No needless continuation card.** With one card fewer, some kind of slot would run out.
   claim result.size >= 1
   claim result.size == 1
@@ -133,6 +201,12 @@ fn cards_of(layer: Layer, neighbors: Neighbors) -> List<Card> {
 
   // And this is where each below link does.
   prove every i, other in below { cards[i / below_slots].slots.below[i % below_slots] == other }
+
+  // And each same as link.
+  prove every i, other in same_as {
+    cards[i / same_as_slots].slots.same_as[i % same_as_slots] == other
+  }
+
   cards
 }
 

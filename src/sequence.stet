@@ -59,6 +59,12 @@ spec fn is_later_within(
   }
 }
 
+pub spec fn have_the_same_pairs(a: [Observation], b: [Observation]) -> Bool {
+  every later: Layer {
+    every earlier: Layer { is_later(a, later, earlier) == is_later(b, later, earlier) }
+  }
+}
+
 // Whether an observation is true if each layer has this date. Greater dates are later.
 pub spec fn holds(observation: Observation, dates: [Int]) -> Bool {
   subject = dates.get(observation.subject) else return false
