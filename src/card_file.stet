@@ -42,6 +42,12 @@ fn deck_for(site: Site, layer_groups: [Size]) -> Deck {
     }
   }
 
+  // **No slot is spent on a link that the others imply.**
+  claim sequence.has_only_needed_links(result.observations()), result.has_no_link_twice()
+
+  // Every layer has a card, even one with no links.
+  claim every layer: Layer { result.has_card_for(layer) == (layer < layer_groups.size) }
+
   // An above or below link stays on the two layers that it was observed between.
   claim every upper: Layer {
     every lower: Layer {
@@ -54,5 +60,6 @@ fn deck_for(site: Site, layer_groups: [Size]) -> Deck {
   needed = links.without_implied(links.observed_links(site, layer_groups), layer_groups.size)
   deck = Deck.of(layer_groups, needed)
   proof links.links_give_the_pairs(needed, layer_groups, deck.observations())
+  proof links.links_are_all_needed(needed, layer_groups, deck.observations())
   deck
 }

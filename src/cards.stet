@@ -1,5 +1,5 @@
 // Fits links into the slots of cards, in the layout of legacy/card_layout.py.
-import ./links { Link, are_between, are_those_of, is_linked }
+import ./links { Link, are_between, are_distinct, are_those_of, is_linked }
 import ./sequence { is_grouping, seen_above, seen_same }
 import ./site { Layer, Name, Observation }
 
@@ -28,6 +28,8 @@ pub type Deck { cards: List<Card> }
   claim every a: Layer {
     every b: Layer { says_same(@cards, a, b) == says_same(@cards, b, a) }
   }
+  // **A layer only gets a continuation card when its slots have run out.**
+  claim are_filed(@cards)
 
 spec fn says_above(cards: [Card], layer: Layer, other: Layer) -> Bool {
   any card in cards { card.layer == layer and card.slots.above.has(other) }
@@ -39,6 +41,53 @@ spec fn says_below(cards: [Card], layer: Layer, other: Layer) -> Bool {
 
 spec fn says_same(cards: [Card], layer: Layer, other: Layer) -> Bool {
   any card in cards { card.layer == layer and card.slots.same_as.has(other) }
+}
+
+// Whether the cards are in filing order, and each is its layer's first or continues the one before.
+spec fn are_filed(cards: [Card]) -> Bool {
+  opaque
+  every i, card in cards {
+    if i == 0 or cards[i - 1].layer < card.layer {
+      card.number == 1
+    } else {
+      continues(cards[i - 1], card)
+    }
+  }
+}
+
+// Whether `card` holds something, and only what there was no slot for on `previous`.
+spec fn continues(previous: Card, card: Card) -> Bool {
+  card.layer == previous.layer
+    and card.number == previous.number + 1
+    and card.slots.above.size + card.slots.below.size + card.slots.same_as.size > 0
+    and (card.slots.above.size == 0 or previous.slots.above.size == 3)
+    and (card.slots.below.size == 0 or previous.slots.below.size == 3)
+    and (card.slots.same_as.size == 0 or previous.slots.same_as.size == 2)
+}
+
+// Whether no layer is named twice in one layer's above slots, or twice in its below slots.
+pub spec fn Deck.has_no_link_twice(self) -> Bool { has_no_link_twice(@cards) }
+
+spec fn has_no_link_twice(cards: [Card]) -> Bool {
+  opaque
+  every i, card in cards {
+    has_no_repeats(card.slots.above) and has_no_repeats(card.slots.below) and every j in 0..i {
+      if cards[j].layer == card.layer {
+        (every other in card.slots.above { not cards[j].slots.above.has(other) })
+          and (every other in card.slots.below { not cards[j].slots.below.has(other) })
+      }
+    }
+  }
+}
+
+spec fn has_no_repeats<T: Exact>(items: [T]) -> Bool {
+  every j in 0..items.size {
+    every i in 0..j { items[i] != items[j] }
+  }
+}
+
+pub spec fn Deck.has_card_for(self, layer: Layer) -> Bool {
+  any card in @cards { card.layer == layer }
 }
 
 // Whether `next` is the next layer of the same group, in filing order.
@@ -73,6 +122,10 @@ pub fn Deck.of(groups: [Size], links: [Link]) -> Deck {
     every b: Layer { says_above(result.cards, a, b) == is_linked(links, a, b) }
   }
 
+  claim if are_distinct(links) { result.has_no_link_twice() }
+
+  claim every layer: Layer { result.has_card_for(layer) == (layer < groups.size) }
+
   // A layer's same as slots name the members of its group before and after it, and no others.
   claim every a: Layer {
     every b: Layer { says_same(result.cards, a, b) == are_chained(groups, a, b) }
@@ -81,35 +134,49 @@ pub fn Deck.of(groups: [Size], links: [Link]) -> Deck {
   // Read as observations, the cards have just these links and these groups.
   claim if are_between(links, groups) {
     are_those_of(links, result.observations()) and is_grouping(result.observations(), groups)
-  } by {
-    cards_say_their_links_and_groups(result, links, groups)
   }
 
   above = lists_by_layer(groups.size, links.map(link => (link.upper, link.lower)))
   below = lists_by_layer(groups.size, links.map(link => (link.lower, link.upper)))
   same_as = lists_by_layer(groups.size, same_as_pairs(groups))
+  prove if are_distinct(links) { none_repeats(above) } by {
+    prove has_no_repeats(links.map(link => (link.upper, link.lower)))
+  }
+
+  prove if are_distinct(links) { none_repeats(below) } by {
+    prove has_no_repeats(links.map(link => (link.lower, link.upper)))
+  }
+
+  deck = Deck { cards: cards_of_each(above, below, same_as) }
+  proof cards_say_their_links_and_groups(deck, links, groups)
+  deck
+}
+
+// Each list has the neighbors of every layer.
+fn cards_of_each(above: [List<Layer>], below: [List<Layer>], same_as: [List<Layer>]) -> List<Card> {
+  require above.size == below.size == same_as.size
+  claim have_in_slots(result, above, below, same_as)
+  claim are_filed(result), are_of_layers_up_to(result, above.size)
+  claim if none_repeats(above) and none_repeats(below) { has_no_link_twice(result) }
+
   var cards = List<Card>()
-  for layer in 0..groups.size {
-    invariant every a: Layer {
-      every b: Layer { says_above(cards, a, b) == (a < layer and above[a].has(b)) }
-    }
+  for layer in 0..above.size {
+    invariant have_in_slots(cards, above[..layer], below[..layer], same_as[..layer])
+    invariant are_filed(cards), are_of_layers_up_to(cards, layer)
+    invariant if none_repeats(above) and none_repeats(below) { has_no_link_twice(cards) }
 
-    invariant every a: Layer {
-      every b: Layer { says_below(cards, a, b) == (a < layer and below[a].has(b)) }
-    }
-
-    invariant every a: Layer {
-      every b: Layer { says_same(cards, a, b) == (a < layer and same_as[a].has(b)) }
-    }
-
-    cards += cards_of(layer, Neighbors {
+    more = cards_of(layer, Neighbors {
       above: above[layer],
       below: below[layer],
       same_as: same_as[layer],
     })
+
+    proof joining_cards(cards, more)
+    proof filing_the_next_layer(cards, more, layer)
+    cards += more
   }
 
-  Deck { cards }
+  cards
 }
 
 // Chains each group's layers in filing order, so that two slots are enough for a group of any size.
@@ -142,11 +209,19 @@ fn lists_by_layer(layer_count: Size, pairs: [(Layer, Layer)]) -> List<List<Layer
     every b: Layer { others.has(b) == pairs.has((a, b)) }
   }
 
+  claim if has_no_repeats(pairs) {
+    every others in result { has_no_repeats(others) }
+  }
+
   var lists = List.filled(layer_count, List<Layer>())
   ordered = pairs.sorted()
   for at, (layer, other) in ordered {
     invariant every a, others in lists {
       every b: Layer { others.has(b) == ordered[..at].has((a, b)) }
+    }
+
+    invariant if has_no_repeats(ordered) {
+      every others in lists { has_no_repeats(others) }
     }
 
     lists[layer].push(other)
@@ -172,6 +247,11 @@ fn cards_of(layer: Layer, neighbors: Neighbors) -> List<Card> {
     every b: Layer {
       says_same(result, a, b) == (a == layer and neighbors.same_as.has(b))
     }
+  }
+
+  claim are_filed(result), every card in result { card.layer == layer }
+  claim if has_no_repeats(neighbors.above) and has_no_repeats(neighbors.below) {
+    has_no_link_twice(result)
   }
 
   // **No needless continuation card.** With one card fewer, some kind of slot would run out.

@@ -41,6 +41,12 @@ pub spec fn is_linked(links: [Link], upper: Layer, lower: Layer) -> Bool {
   any link in links { link.upper == upper and link.lower == lower }
 }
 
+pub spec fn are_distinct(links: [Link]) -> Bool {
+  every j, link in links {
+    every i in 0..j { links[i].upper != link.upper or links[i].lower != link.lower }
+  }
+}
+
 // Whether each link has the groups of its own two layers.
 pub spec fn are_between(links: [Link], groups: [Size]) -> Bool {
   every link in links {

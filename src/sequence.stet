@@ -65,6 +65,31 @@ pub spec fn have_the_same_pairs(a: [Observation], b: [Observation]) -> Bool {
   }
 }
 
+// Whether no above or below link follows from the others: there's no layer between its two, and no
+// other link between layers that are the same as those.
+pub spec fn has_only_needed_links(observations: [Observation]) -> Bool {
+  every upper: Layer {
+    every lower: Layer {
+      if seen_above(observations, upper, lower) { is_needed(observations, upper, lower) }
+    }
+  }
+}
+
+pub spec fn is_needed(observations: [Observation], upper: Layer, lower: Layer) -> Bool {
+  (every between: Layer {
+    not (is_later(observations, upper, between) and is_later(observations, between, lower))
+  })
+    and every a: Layer {
+      every b: Layer {
+        if seen_above(observations, a, b)
+            and is_same(observations, a, upper)
+            and is_same(observations, b, lower) {
+          a == upper and b == lower
+        }
+      }
+    }
+}
+
 // Whether an observation is true if each layer has this date. Greater dates are later.
 pub spec fn holds(observation: Observation, dates: [Int]) -> Bool {
   subject = dates.get(observation.subject) else return false

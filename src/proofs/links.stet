@@ -211,3 +211,35 @@ pub proof fn links_give_the_pairs(links: [Link], groups: [Size], observations: [
     a_chain_is_a_pair(links, groups, observations, later, earlier)
   }
 }
+
+proof fn no_group_is_between(links: [Link], link: Link, via: Int) {
+  require has_none_implied(links), links.has(link)
+  claim not (leads_down(links, link.upper_group, via) and leads_down(links, via, link.lower_group))
+
+  chains_go_down(links, link.lower_group, link.lower_group)
+  prove every first in links {
+    if leads_down(links, first.lower_group, via) and leads_down(links, via, link.lower_group) {
+      leads_down(links, first.lower_group, link.lower_group)
+    }
+  } by {
+    chains_join(links, first.lower_group, via, link.lower_group)
+  }
+}
+
+pub proof fn links_are_all_needed(links: [Link], groups: [Size], observations: [Observation]) {
+  require is_grouping(observations, groups),
+    are_between(links, groups),
+    are_those_of(links, observations)
+  require has_none_implied(links)
+  claim sequence.has_only_needed_links(observations)
+
+  links_give_the_pairs(links, groups, observations)
+  prove every link in links { sequence.is_needed(observations, link.upper, link.lower) } by {
+    prove every between: Layer {
+      not (is_later(observations, link.upper, between)
+        and is_later(observations, between, link.lower))
+    } by {
+      no_group_is_between(links, link, groups.get(between) else 0)
+    }
+  }
+}
