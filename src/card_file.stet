@@ -12,11 +12,20 @@ pub type CardFile {
   pub readonly text: Text,
   pub readonly implied: Order,
   pub readonly recovered: Order,
+  pub readonly site: ProofOnly<Site>,
 }
   // **The old reader recovers exactly the pairs that the observations imply.**
   claim @recovered.is_same_as(@implied)
+  claim @implied.is_that_of(@site.observations), @recovered.is_that_of(@site.observations)
 
 pub fn CardFile.of(site: Site) -> CardFile {
+  claim if succeeds { result.site == site }
+  claim if succeeds {
+    any Order.recovered_from(cards, of) returned order {
+      cards == result.text and of == site and identical(order, result.recovered)
+    }
+  }
+
   layer_groups = groups.group_layers(site)
   text = deck_for(site, layer_groups).text(site.names)
 
@@ -26,7 +35,7 @@ pub fn CardFile.of(site: Site) -> CardFile {
     fail Unreadable { reason: "it finds another order than the observations imply" }
   }
 
-  CardFile { text, implied, recovered }
+  CardFile { text, implied, recovered, site: proof_only(site) }
 }
 
 fn deck_for(site: Site, layer_groups: [Size]) -> Deck {

@@ -34,7 +34,7 @@ proof fn stays_below_the_start(circle: Circle, dates: [Int], at: Int) {
 
 pub data Contradiction { circles: List<Circle> }
 
-pub fn steps_in(site: Site) -> List<Step> {
+fn steps_in(site: Site) -> List<Step> {
   claim every step in result { site.observations.has(step.observation) }
 
   var steps = List<Step>()
@@ -47,7 +47,7 @@ pub fn steps_in(site: Site) -> List<Step> {
   steps
 }
 
-pub fn network_of(site: Site, steps: [Step]) -> graph.Network {
+fn network_of(site: Site, steps: [Step]) -> graph.Network {
   graph.Network.from_edges(site.names.size, steps.map(step => (Int(step.from), Int(step.to))))
     else panic("a site that fits in memory has fewer than 2^30 layers and steps")
 }

@@ -2,36 +2,107 @@
 // recovers them. Neither goes through the code that chooses links and fills cards.
 import bitset { BitSet }
 import glue
-import ./groups
+import ./groups { group_layers }
+import ./links { Link, all_chains_join, are_between, leads_down, observed_links }
 import ./old_programs { LayerBits, OldPrograms }
-import ./site { Layer, Site, layers_by_name }
+import ./sequence { is_later }
+import ./site { Layer, Observation, Site, layers_by_name }
 
 // `earlier[layer]` has the layers that are earlier than that one.
 pub type Order { pub readonly earlier: List<BitSet> }
 
-// The site mustn't be circular.
 pub fn Order.implied_by(site: Site) -> Order {
-  steps = groups.network_of(site, groups.steps_in(site)).graph
-  same = steps.strongly_connected_components()
-  count = site.names.size
+  // **These are exactly the pairs that the observations imply.**
+  claim if succeeds { result.is_that_of(site.observations) }
+  claim if succeeds { result.earlier.size == site.names.size }
 
-  // Each pass finds which of 64 layers every layer can step to, and leaves out its equivalents.
-  var words = List.filled(count, List.filled(count.ceil_div(64), u64(0)))
-  for first in 0..count by 64 {
-    var bits = List.filled(count, u64(0)), members = List.filled(same.count, u64(0))
-    for layer in first..min(first + 64, count) {
-      bits[layer] = u64(1) << (layer - first)
-      members[same.labels[layer]] |= bits[layer]
+  groups = group_layers(site)
+  Order { earlier: layers_beneath(observed_links(site, groups), groups) }
+}
+
+// For each layer, those that a chain of links leads down to. It goes up the site a group at a time.
+fn layers_beneath(links: [Link], groups: [Size]) -> List<BitSet> {
+  require groups.all(group => group < groups.size)
+  proved require are_between(links, groups)
+  claim result.size == groups.size
+  claim every layer, row in result { has_those_beneath(row, links, groups, groups[layer]) }
+
+  members = positions_by_group(groups, groups.size)
+  links_from = positions_by_group(links.map(link => link.upper_group), groups.size)
+  var earlier = List.filled(groups.size, BitSet.new())
+  for group in 0..groups.size {
+    invariant every layer, row in earlier {
+      if groups[layer] < group { has_those_beneath(row, links, groups, groups[layer]) }
     }
 
-    for layer, reached in steps.gather_bits(same, bits) {
-      words[layer][first / 64] = reached & ~members[same.labels[layer]]
+    var row = BitSet.new()
+    for done, at in links_from[group] {
+      invariant every layer: Layer {
+        row.has(layer)
+          == (layer < groups.size
+            and any i in 0..done { reaches(links, links[links_from[group][i]], groups[layer]) })
+      }
+
+      link = links[at]
+      proof all_chains_join(links, link.lower_group)
+      if row.has(link.lower) { continue }
+      row.add_all(earlier[link.lower])
+      add_each(edit row, members[link.lower_group])
+    }
+
+    prove has_those_beneath(row, links, groups, group)
+    for done, layer in members[group] {
+      invariant every other, its_row in earlier {
+        if groups[other] < group or members[group][..done].has(other) {
+          has_those_beneath(its_row, links, groups, groups[other])
+        }
+      }
+
+      earlier[layer] = row
     }
   }
 
-  var earlier = List<BitSet>()
-  for row in take words { earlier.push(BitSet.of_words(row)) }
-  Order { earlier }
+  earlier
+}
+
+spec fn has_those_beneath(row: BitSet, links: [Link], groups: [Size], group: Size) -> Bool {
+  every layer: Layer {
+    row.has(layer) == (layer < groups.size and leads_down(links, group, groups[layer]))
+  }
+}
+
+// Whether a chain that begins with `first` leads down to the group.
+spec fn reaches(links: [Link], first: Link, group: Size) -> Bool {
+  first.lower_group == group or leads_down(links, first.lower_group, group)
+}
+
+fn add_each(edit set: BitSet, layers: [Layer]) {
+  claim every layer: Layer {
+    set.has(layer) == ((old set).has(layer) or layers.has(layer))
+  }
+
+  for layer in layers { set.add(layer) }
+}
+
+// For each group, where it is in `groups`.
+fn positions_by_group(groups: [Size], group_count: Size) -> List<List<Size>> {
+  claim result.size == group_count
+  claim every group, positions in result {
+    every at: Size {
+      positions.has(at) == (at < groups.size and groups[at] == group)
+    }
+  }
+
+  var lists = List.filled(group_count, List<Size>())
+  for done, its_group in groups {
+    invariant every group, positions in lists {
+      every at: Size { positions.has(at) == (at < done and groups[at] == group) }
+    }
+
+    lists[its_group].push(done)
+  }
+
+  lists
 }
 
 pub data Unreadable { reason: Text }
@@ -66,6 +137,14 @@ pub fn Order.pair_count(self) -> Int { @earlier.sum(layers => layers.count()) }
 
 pub spec fn Order.has(self, earlier: Layer, later: Layer) -> Bool {
   later < @earlier.size and @earlier[later].has(earlier)
+}
+
+pub spec fn Order.is_that_of(self, observations: [Observation]) -> Bool {
+  every earlier: Layer {
+    every later: Layer {
+      @has(earlier, later) == is_later(observations, later, earlier)
+    }
+  }
 }
 
 pub fn Order.is_same_as(self, other: Order) -> Bool {

@@ -97,6 +97,16 @@ proof fn chains_join(links: [Link], from: Int, via: Int, to: Int) {
   }
 }
 
+pub proof fn all_chains_join(links: [Link], via: Size) {
+  claim every from: Size {
+    every to: Size {
+      if leads_down(links, from, via) and leads_down(links, via, to) { leads_down(links, from, to) }
+    }
+  } by {
+    chains_join(links, from, via, to)
+  }
+}
+
 proof fn skipping_an_implied_link(kept: [Link], seen: [Link], top: Link) {
   require every link in seen { link.upper_group <= top.upper_group }
   require give_the_same_order(kept, seen), leads_down(kept, top.upper_group, top.lower_group)
