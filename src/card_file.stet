@@ -4,7 +4,7 @@ import ./cards { Deck }
 import ./groups
 import ./links
 import ./order { Order, Unreadable }
-import ./sequence { have_the_same_pairs, is_grouping, is_same, seen_above }
+import ./sequence { has_only_needed_links, have_the_same_pairs, is_grouping, is_same, seen_above }
 import ./site { Layer, Site }
 
 // `recovered` is what the old reader made of `text`.
@@ -13,10 +13,13 @@ pub type CardFile {
   pub readonly implied: Order,
   pub readonly recovered: Order,
   pub readonly site: ProofOnly<Site>,
+  deck: ProofOnly<Deck>,
 }
   // **The old reader recovers exactly the pairs that the observations imply.**
   claim @recovered.is_same_as(@implied)
   claim @implied.is_that_of(@site.observations), @recovered.is_that_of(@site.observations)
+  // **The text is a deck of cards for this site,** each with its slots in their own columns.
+  claim @deck.is_printed_as(@text, @site.names), is_right_for(@deck, @site)
 
 pub fn CardFile.of(site: Site) -> CardFile {
   claim if succeeds { result.site == site }
@@ -27,7 +30,8 @@ pub fn CardFile.of(site: Site) -> CardFile {
   }
 
   layer_groups = groups.group_layers(site)
-  text = deck_for(site, layer_groups).text(site.names)
+  deck = deck_for(site, layer_groups)
+  text = deck.text(site.names)
 
   recovered = Order.recovered_from(text, site)
   implied = Order.implied_by(site)
@@ -35,36 +39,35 @@ pub fn CardFile.of(site: Site) -> CardFile {
     fail Unreadable { reason: "it finds another order than the observations imply" }
   }
 
-  CardFile { text, implied, recovered, site: proof_only(site) }
+  CardFile { text, implied, recovered, site: proof_only(site), deck: proof_only(deck) }
+}
+
+spec fn is_right_for(deck: Deck, site: Site) -> Bool {
+  written = deck.observations()
+  observed = site.observations
+
+  // **The cards imply exactly the pairs that the observations do.**
+  have_the_same_pairs(written, observed)
+    // They make the same layers equivalent.
+    and (every a, _ in site.names {
+      every b, _ in site.names { is_same(written, a, b) == is_same(observed, a, b) }
+    })
+    // **No slot is spent on a link that the others imply.**
+    and has_only_needed_links(written)
+    and deck.has_no_link_twice()
+    // Every layer has a card, even one with no links.
+    and (every layer: Layer { deck.has_card_for(layer) == (layer < site.names.size) })
+    // An above or below link stays on the two layers that it was observed between.
+    and every upper: Layer {
+      every lower: Layer {
+        if seen_above(written, upper, lower) { seen_above(observed, upper, lower) }
+      }
+    }
 }
 
 fn deck_for(site: Site, layer_groups: [Size]) -> Deck {
-  proved require is_grouping(site.observations, layer_groups)
-
-  // **The cards imply exactly the pairs that the observations do.**
-  claim have_the_same_pairs(result.observations(), site.observations)
-
-  // They make the same layers equivalent.
-  claim every a, _ in layer_groups {
-    every b, _ in layer_groups {
-      is_same(result.observations(), a, b) == is_same(site.observations, a, b)
-    }
-  }
-
-  // **No slot is spent on a link that the others imply.**
-  claim sequence.has_only_needed_links(result.observations()), result.has_no_link_twice()
-
-  // Every layer has a card, even one with no links.
-  claim every layer: Layer { result.has_card_for(layer) == (layer < layer_groups.size) }
-
-  // An above or below link stays on the two layers that it was observed between.
-  claim every upper: Layer {
-    every lower: Layer {
-      if seen_above(result.observations(), upper, lower) {
-        seen_above(site.observations, upper, lower)
-      }
-    }
-  }
+  proved require layer_groups.size == site.names.size, is_grouping(site.observations, layer_groups)
+  claim is_right_for(result, site)
 
   needed = links.without_implied(links.observed_links(site, layer_groups), layer_groups.size)
   deck = Deck.of(layer_groups, needed)

@@ -295,25 +295,84 @@ fn share(layers: [Layer], slots: Size, index: Size) -> List<Layer> {
   layers[min(index * slots, layers.size)..].first_items(slots)
 }
 
+// The card as README.md lays it out. The numbers aren't the code's constants, on purpose.
+spec fn line_of(card: Card, names: [Name]) -> [u8] {
+  Neighbors { above, below, same_as } = card.slots
+  padded(name_of(card.layer, names))
+    + padded(signed_decimal(card.number))
+    + slot(above, 0, names)
+    + slot(above, 1, names)
+    + slot(above, 2, names)
+    + slot(below, 0, names)
+    + slot(below, 1, names)
+    + slot(below, 2, names)
+    + slot(same_as, 0, names)
+    + slot(same_as, 1, names)
+    + ['\n']
+}
+
+spec fn slot(layers: [Layer], at: Size, names: [Name]) -> [u8] {
+  padded(if at < layers.size { name_of(layers[at], names) } else { [] })
+}
+
+spec fn name_of(layer: Layer, names: [Name]) -> [u8] {
+  if layer < names.size { names[layer].bytes } else { [] }
+}
+
+spec fn padded(word: [u8]) -> [u8] { word + repeated_byte(' ', 8 - word.size) }
+
+pub spec fn Deck.is_printed_as(self, text: [u8], names: [Name]) -> Bool {
+  text == @cards.flat_map(card => line_of(card, names)) and text.size == 81 * @cards.size
+}
+
 fn field(text: Str) -> Text {
   require text.size <= field_width
+  claim if text.is_ascii() { result == padded(text) }
 
   text.pad_end(field_width)
 }
 
 fn slot_fields(layers: [Layer], slots: Size, names: [Name]) -> Text {
-  layers.map(layer => field(names[layer])).join("").pad_end(slots * field_width)
+  proved require layers.size <= slots
+  claim if slots == 2 { result == slot(layers, 0, names) + slot(layers, 1, names) }
+  claim if slots == 3 {
+    result == slot(layers, 0, names) + slot(layers, 1, names) + slot(layers, 2, names)
+  }
+
+  claim result.size == slots * 8
+
+  var text = ""
+  for at in 0..slots {
+    invariant text == range_list(0, at).flat_map(done => slot(layers, done, names))
+    invariant text.size == at * 8
+
+    text.add(field(if at < layers.size { names[layers[at]] } else { "" }))
+  }
+
+  text
+}
+
+fn Card.line(self, names: [Name]) -> Text {
+  claim result == line_of(self, names), result.size == 81
+
+  field(names[@layer])
+    + field("{@number}")
+    + slot_fields(@slots.above, above_slots, names)
+    + slot_fields(@slots.below, below_slots, names)
+    + slot_fields(@slots.same_as, same_as_slots, names)
+    + "\n"
 }
 
 pub fn Deck.text(self, names: [Name]) -> Text {
+  // **Every slot is printed, in its own columns.**
+  claim @is_printed_as(result, names)
+
   var text = ""
-  for card in @cards {
-    text.add(field(names[card.layer]))
-    text.add(field("{card.number}"))
-    text.add(slot_fields(card.slots.above, above_slots, names))
-    text.add(slot_fields(card.slots.below, below_slots, names))
-    text.add(slot_fields(card.slots.same_as, same_as_slots, names))
-    text.add("\n")
+  for done, card in @cards {
+    invariant text == @cards[..done].flat_map(each => line_of(each, names))
+    invariant text.size == 81 * done
+
+    text.add(card.line(names))
   }
 
   text

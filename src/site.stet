@@ -73,7 +73,15 @@ fn filing_key(name: Name) -> Text {
   key
 }
 
+pub spec fn are_all_different(names: [Name]) -> Bool {
+  every j, name in names {
+    every i in 0..j { names[i] != name }
+  }
+}
+
 fn names_in_filing_order(entries: [(Int, Entry)]) -> List<Name> {
+  claim are_all_different(result)
+
   var names = Set<Name>()
   for (_, entry) in entries {
     match entry {
@@ -92,6 +100,9 @@ pub fn layers_by_name(names: [Name]) -> Map<Text, Layer> {
 }
 
 pub fn Site.parse(text: Str) -> Site {
+  // A name on a card stands for just one layer.
+  claim if succeeds { are_all_different(result.names) }
+
   var entries = List<(Int, Entry)>()
 
   // A lone CR ends a line too, or a comment would hide the observations after it.
