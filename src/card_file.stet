@@ -1,10 +1,13 @@
 // The new writer, from a site to the text of its cards. Nothing can be proved about the old reader,
 // so every file is read back by it before anyone gets to see the file.
 import ./cards { Deck }
-import ./groups
+import ./groups { Contradiction }
 import ./links
 import ./order { Order, Unreadable }
-import ./sequence { has_only_needed_links, have_the_same_pairs, is_grouping, is_same, seen_above }
+import ./sequence {
+  all_hold, is_contradictory, has_only_needed_links, have_the_same_pairs, is_grouping, is_same,
+  seen_above,
+}
 import ./site { Layer, Site }
 
 // `recovered` is what the old reader made of `text`.
@@ -23,6 +26,15 @@ pub type CardFile {
 
 pub fn CardFile.of(site: Site) -> CardFile {
   claim if succeeds { result.site == site }
+
+  // **No circle gets through,** and nothing else is refused as one.
+  claim if succeeds {
+    any dates: List<Size> { all_hold(site.observations, dates) }
+  }
+
+  claim if fails Contradiction(_) { is_contradictory(site.observations) }
+
+  // It's this very text that the old reader read.
   claim if succeeds {
     any Order.recovered_from(cards, of) returned order {
       cards == result.text and of == site and identical(order, result.recovered)

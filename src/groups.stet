@@ -1,6 +1,6 @@
 // Groups equivalent layers and ranks the groups, or finds the circles that make that impossible.
 import graph
-import ./sequence { holds, is_grouping, is_same }
+import ./sequence { holds, is_contradictory, is_grouping, is_same }
 import ./site { Layer, Observation, Site }
 
 // A move along an observation, either down or across to an equivalent layer.
@@ -69,12 +69,20 @@ pub fn group_layers(site: Site) -> List<Size> {
     }
   }
 
+  claim if fails { is_contradictory(site.observations) }
+
   // Layers that can reach each other are equivalent, unless a step between them goes down.
   steps = steps_in(site)
   groups =
     network_of(site, steps).graph.strongly_connected_components().labels.map(label => Size(label))
   circles = find_circles(site, steps.filter(step => groups[step.from] == groups[step.to]), groups)
-  if not circles.is_empty() { fail Contradiction { circles } }
+  if not circles.is_empty() {
+    prove every dates: List<Int> { not sequence.all_hold(site.observations, dates) } by {
+      a_circle_is_a_contradiction(circles[0], dates)
+    }
+
+    fail Contradiction { circles }
+  }
 
   if not site.observations.all(each => is_in_order(each, groups)) {
     panic("components are numbered after those that they reach")

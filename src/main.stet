@@ -7,10 +7,29 @@ import ./comparison
 import ./groups { Contradiction }
 import ./old_programs { OldPrograms }
 import ./order { Order, Unreadable }
+import ./sequence { is_contradictory }
 import ./site { Site }
 
 // Only cards that the old reader has read back are ever saved.
 claim never uses files except [files.read, save_cards]
+
+// They're the cards of the site that was read.
+claim before save_cards(cards, _) {
+  any read_observations(_) returned text {
+    any Site.parse(parsed) returned site { parsed == text and cards.site == site }
+  }
+}
+
+// **`--out` never overwrites the observations.**
+claim before save_cards(_, out) {
+  if out is some(path) {
+    every read_observations(file) returned _ {
+      any io.is_same_file(first, second) returned is_input {
+        first == file.path() and second == path and not is_input
+      }
+    }
+  }
+}
 
 // Writes excavation layer cards without losing any of the sequence.
 type Command =
@@ -44,6 +63,9 @@ fn parse_site(text: Str) -> Site {
 }
 
 fn make_cards(site: Site) -> CardFile {
+  // **No false alarms.** A site is only called circular if no dating fits its observations.
+  claim if fails Failure { problem: :circular, .. } { is_contradictory(site.observations) }
+
   CardFile.of(site) catch e {
     fail match e {
       Contradiction(found) => Failure(:circular, found.message(site))
@@ -54,6 +76,10 @@ fn make_cards(site: Site) -> CardFile {
 }
 
 fn save_cards(cards: CardFile, out: Path?) {
+  // That call replaces a file all at once or not at all.
+  claim never uses files except [io.save_or_print]
+  claim before io.save_or_print(path, _) { path == out }
+
   io.save_or_print(out, add => add(cards.text)) catch e {
     fail Failure(:output_lost, "can't write the cards: {e}")
   }
@@ -91,6 +117,13 @@ fn compare(observations: cli.File) {
 }
 
 fn run(command: Command) {
+  // **A refused run leaves the card file as it was,** and so does a comparison.
+  claim if fails Failure { problem, .. } and problem != :output_lost { save_cards never called }
+  claim if command is :compare(_) { save_cards never called }
+
+  // A write only succeeds if its cards were given out.
+  claim if succeeds and command is :write(_, _) { io.save_or_print returned _ }
+
   match command {
     :write(observations, options) => write(observations, options.out?.path())
     :compare(observations) => compare(observations)

@@ -109,6 +109,10 @@ pub data Unreadable { reason: Text }
 
 // Has the old reader read a file of the site's cards.
 pub fn Order.recovered_from(cards: Str, site: Site) -> Order {
+  claim if succeeds {
+    any OldPrograms.read_sequence(text) returned _ { text == cards }
+  }
+
   recovered = OldPrograms.read_sequence(cards) catch glue.LibraryError(e) {
     fail Unreadable { reason: "{e.message}" }
   }

@@ -105,6 +105,10 @@ pub spec fn all_hold(observations: [Observation], dates: [Int]) -> Bool {
   every each in observations { holds(each, dates) }
 }
 
+pub spec fn is_contradictory(observations: [Observation]) -> Bool {
+  every dates: List<Int> { not all_hold(observations, dates) }
+}
+
 // Whether these numbers, one for each layer, are a dating in which only equivalent layers tie.
 pub spec fn is_grouping(observations: [Observation], groups: [Size]) -> Bool {
   all_hold(observations, groups) and every a, group in groups {
