@@ -15,8 +15,25 @@ def run(command, lines, exit_code=0):
     return done
 
 
+def links_in(text, start, end):
+    """Returns the (layer, other) pairs in some columns of the cards."""
+    columns = range(start, end, 8)
+    slots = ((card[:8], card[at : at + 8]) for card in text.splitlines() for at in columns)
+    return sorted((layer, other) for layer, other in slots if other.strip())
+
+
+def turned(links):
+    return sorted((other, layer) for layer, other in links)
+
+
 def check(lines, cards, pairs, lost_by_old):
-    assert run("write", lines).stdout.count("\n") == cards
+    text = run("write", lines).stdout
+    assert text.count("\n") == cards
+
+    # The old reader doesn't mind a link that's on only one of its cards, so look at both.
+    assert links_in(text, 16, 40) == turned(links_in(text, 40, 64))
+    assert links_in(text, 64, 80) == turned(links_in(text, 64, 80))
+
     old, new = run("compare", lines).stdout.splitlines()[1:3]
     assert new == f"New writer: {cards:,} cards, {pairs:,} pairs recovered, 0 lost, 0 invented", new
     assert old.endswith(f", {lost_by_old:,} lost, 0 invented"), old
@@ -30,6 +47,10 @@ check(chain, cards=LAYERS, pairs=LAYERS * (LAYERS - 1) // 2, lost_by_old=0)
 spread = [f"topsoil above {n}" for n in range(LAYERS)]
 check(spread, cards=LAYERS + (LAYERS + 2) // 3, pairs=LAYERS, lost_by_old=0)
 
+# Everything on the natural.
+bedded = [f"natural below {n}" for n in range(LAYERS)]
+check(bedded, cards=LAYERS + (LAYERS + 2) // 3, pairs=LAYERS, lost_by_old=0)
+
 # One huge group, with a single link out of it.
 group = [f"0 same as {n}" for n in range(LAYERS)] + ["0 above natural"]
 check(group, cards=LAYERS + 1, pairs=LAYERS, lost_by_old=0)
@@ -38,6 +59,13 @@ check(group, cards=LAYERS + 1, pairs=LAYERS, lost_by_old=0)
 count = LAYERS // 4
 phases = [f"{n}{a} above {n + 1}{b}" for n in range(count - 1) for a in "abcd" for b in "abcd"]
 check(phases, cards=8 * count, pairs=16 * count * (count - 1) // 2, lost_by_old=count - 1)
+
+# Two separate sequences under the topsoil. Each layer was numbered twice, and the sequence only
+# goes on from its second number.
+twins = [f"{n}{side} same as {n}{side}2" for n in range(count) for side in "EW"]
+twins += [f"{n}{side}2 above {n + 1}{side}" for n in range(count - 1) for side in "EW"]
+twins += ["topsoil above 0E", "topsoil above 0W"]
+check(twins, cards=4 * count + 1, pairs=4 * count * count, lost_by_old=0)
 
 # A circle through every layer, and then as many separate circles as there's room for.
 ring = [f"{n} above {(n + 1) % LAYERS}" for n in range(LAYERS)]
