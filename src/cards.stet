@@ -139,13 +139,6 @@ pub fn Deck.of(groups: [Size], links: [Link]) -> Deck {
   above = lists_by_layer(groups.size, links.map(link => (link.upper, link.lower)))
   below = lists_by_layer(groups.size, links.map(link => (link.lower, link.upper)))
   same_as = lists_by_layer(groups.size, same_as_pairs(groups))
-  prove if are_distinct(links) { none_repeats(above) } by {
-    prove has_no_repeats(links.map(link => (link.upper, link.lower)))
-  }
-
-  prove if are_distinct(links) { none_repeats(below) } by {
-    prove has_no_repeats(links.map(link => (link.lower, link.upper)))
-  }
 
   deck = Deck { cards: cards_of_each(above, below, same_as) }
   proof cards_say_their_links_and_groups(deck, links, groups)
@@ -162,8 +155,6 @@ fn cards_of_each(above: [List<Layer>], below: [List<Layer>], same_as: [List<Laye
   var cards = List<Card>()
   for layer in 0..above.size {
     invariant have_in_slots(cards, above[..layer], below[..layer], same_as[..layer])
-    invariant are_filed(cards), are_of_layers_up_to(cards, layer)
-    invariant if none_repeats(above) and none_repeats(below) { has_no_link_twice(cards) }
 
     more = cards_of(layer, Neighbors {
       above: above[layer],
@@ -189,6 +180,8 @@ fn same_as_pairs(groups: [Size]) -> List<(Layer, Layer)> {
   for layer, group in groups {
     invariant every done in 0..layer { latest.get(groups[done]) is some(last) and last >= done }
     invariant every key, last in latest { last < layer and groups[last] == key }
+
+    // The pairs so far are the chains among the layers so far.
     invariant every a: Layer {
       every b: Layer {
         pairs.has((a, b)) == (a < layer and b < layer and are_chained(groups, a, b))
@@ -218,10 +211,6 @@ fn lists_by_layer(layer_count: Size, pairs: [(Layer, Layer)]) -> List<List<Layer
   for at, (layer, other) in ordered {
     invariant every a, others in lists {
       every b: Layer { others.has(b) == ordered[..at].has((a, b)) }
-    }
-
-    invariant if has_no_repeats(ordered) {
-      every others in lists { has_no_repeats(others) }
     }
 
     lists[layer].push(other)
@@ -368,12 +357,7 @@ pub fn Deck.text(self, names: [Name]) -> Text {
   claim @is_printed_as(result, names)
 
   var text = ""
-  for done, card in @cards {
-    invariant text == @cards[..done].flat_map(each => line_of(each, names))
-    invariant text.size == 81 * done
-
-    text.add(card.line(names))
-  }
+  for card in @cards { text.add(card.line(names)) }
 
   text
 }

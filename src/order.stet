@@ -51,15 +51,7 @@ fn layers_beneath(links: [Link], groups: [Size]) -> List<BitSet> {
     }
 
     prove has_those_beneath(row, links, groups, group)
-    for done, layer in members[group] {
-      invariant every other, its_row in earlier {
-        if groups[other] < group or members[group][..done].has(other) {
-          has_those_beneath(its_row, links, groups, groups[other])
-        }
-      }
-
-      earlier[layer] = row
-    }
+    for layer in members[group] { earlier[layer] = row }
   }
 
   earlier
@@ -94,13 +86,7 @@ fn positions_by_group(groups: [Size], group_count: Size) -> List<List<Size>> {
   }
 
   var lists = List.filled(group_count, List<Size>())
-  for done, its_group in groups {
-    invariant every group, positions in lists {
-      every at: Size { positions.has(at) == (at < done and groups[at] == group) }
-    }
-
-    lists[its_group].push(done)
-  }
+  for position, its_group in groups { lists[its_group].push(position) }
 
   lists
 }

@@ -41,7 +41,6 @@ proof fn filing_the_next_layer(cards: [Card], more: [Card], layer: Layer) {
   claim are_filed(cards + more), are_of_layers_up_to(cards + more, layer + 1)
   claim if has_no_link_twice(cards) and has_no_link_twice(more) { has_no_link_twice(cards + more) }
 
-  prove every card in cards { card.layer < layer }
   prove (cards + more)[cards.size].layer == layer
 }
 

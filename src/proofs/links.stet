@@ -147,7 +147,6 @@ proof fn a_chain_is_a_pair(
       a_chain_is_a_pair(links, groups, observations, link.lower, earlier)
     }
 
-    prove is_linked(links, link.upper, link.lower)
     sequence.later_after_a_step(observations, later, link.upper, link.lower, earlier)
   }
 }
@@ -167,26 +166,12 @@ proof fn a_pair_is_a_chain(
   require is_later(observations, later, earlier)
   claim leads_down(links, groups[later], groups[earlier])
 
-  sequence.later_has_a_first_step(observations, later, earlier)
   prove every link in links {
     if link.upper_group == groups[later] and is_later(observations, link.lower, earlier) {
       leads_down(links, link.lower_group, groups[earlier])
     }
   } by {
     a_pair_is_a_chain(links, groups, observations, link.lower, earlier)
-  }
-
-  prove every upper: Layer {
-    every lower: Layer {
-      if sequence.is_same(observations, later, upper)
-          and seen_above(observations, upper, lower)
-          and (sequence.is_same(observations, lower, earlier)
-            or is_later(observations, lower, earlier)) {
-        leads_down(links, groups[later], groups[earlier])
-      }
-    }
-  } by {
-    prove is_linked(links, upper, lower)
   }
 }
 

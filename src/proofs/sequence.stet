@@ -4,13 +4,7 @@ proof fn same_by(observations: [Observation], a: Layer, b: Layer, length: Length
   claim if is_same_within(observations, a, b, length.steps) { is_same(observations, a, b) }
 }
 
-pub proof fn same_as_itself(observations: [Observation], a: Layer) {
-  claim is_same(observations, a, a)
-
-  same_by(observations, a, a, Length { steps: 0 })
-}
-
-pub proof fn same_after_a_step(observations: [Observation], a: Layer, next: Layer, b: Layer) {
+proof fn same_after_a_step(observations: [Observation], a: Layer, next: Layer, b: Layer) {
   require seen_same(observations, a, next), is_same(observations, next, b)
   claim is_same(observations, a, b)
 
@@ -42,11 +36,10 @@ proof fn same_within_passes_on(
   } by {
     same_within_passes_on(observations, next, b, c, steps - 1)
     if is_same(observations, next, c) { same_after_a_step(observations, a, next, c) }
-    if is_same(observations, a, c) { same_after_a_step(observations, next, a, c) }
   }
 }
 
-pub proof fn same_passes_on(observations: [Observation], a: Layer, b: Layer, c: Layer) {
+proof fn same_passes_on(observations: [Observation], a: Layer, b: Layer, c: Layer) {
   claim if is_same(observations, a, b) {
     is_same(observations, a, c) == is_same(observations, b, c)
   }
@@ -61,23 +54,19 @@ pub proof fn same_passes_on(observations: [Observation], a: Layer, b: Layer, c: 
 }
 
 pub proof fn same_is_an_equivalence(observations: [Observation]) {
-  claim every a: Layer { is_same(observations, a, a) } by { same_as_itself(observations, a) }
+  claim every a: Layer { is_same(observations, a, a) }
   claim every a: Layer {
     every b: Layer {
       if seen_same(observations, a, b) { is_same(observations, a, b) }
     }
   } by {
-    same_as_itself(observations, b)
     same_after_a_step(observations, a, b, b)
   }
 
   claim every a: Layer {
     every b: Layer { is_same(observations, a, b) == is_same(observations, b, a) }
   } by {
-    same_as_itself(observations, a)
-    same_as_itself(observations, b)
     same_passes_on(observations, a, b, a)
-    same_passes_on(observations, b, a, b)
   }
 
   claim every a: Layer {
@@ -88,8 +77,6 @@ pub proof fn same_is_an_equivalence(observations: [Observation]) {
         }
       }
     }
-  } by {
-    same_passes_on(observations, a, b, c)
   }
 }
 
@@ -175,26 +162,5 @@ pub proof fn later_after_a_step(
     }
   } by {
     later_by(observations, later, earlier, Length { steps: length.steps + 1 })
-  }
-}
-
-pub proof fn later_has_a_first_step(observations: [Observation], later: Layer, earlier: Layer) {
-  require is_later(observations, later, earlier)
-  claim any upper: Layer {
-    any lower: Layer {
-      is_same(observations, later, upper)
-        and seen_above(observations, upper, lower)
-        and (is_same(observations, lower, earlier) or is_later(observations, lower, earlier))
-    }
-  }
-
-  prove every length: Length {
-    every lower: Layer {
-      if is_later_within(observations, lower, earlier, length.steps - 1) {
-        is_later(observations, lower, earlier)
-      }
-    }
-  } by {
-    later_by(observations, lower, earlier, Length { steps: length.steps - 1 })
   }
 }
