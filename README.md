@@ -57,19 +57,40 @@ sizes are the larger process's, as Python has its own. `compare` takes twice as 
 
 ## What's proved, checked and tested
 
-Proved:
-- Removing implied links keeps exactly the same order between groups, and leaves no link that the
-  others imply.
-- Every link that's kept gets a slot, and every above link has its matching below link. Given a
-  layer's links, no more cards are made than they need. Printing the cards in columns is only tested.
-- A circle that's reported is made of the site's own observations, and no dating of the layers makes
-  them all true. That rests on a check, on every run, that its steps join up.
+The proofs begin with the observations once they've been read, and end with the text of the cards.
+src/sequence.stet defines the pairs that observations imply. The proofs rely on the claims of Stet's
+own libraries, and don't say that a run finishes: that a good site does get its cards is only
+tested.
 
-Checked on every run, before any card is given out:
-- The layers have an order that fits every observation, so no circle gets through.
+Proved, of any cards that are given out:
+- Their slots imply exactly the earlier-and-later pairs that the observations do, and make the same
+  layers equivalent. This rests on the checks of the grouping, below.
+- Every above link has its matching below link, and a same as link is on both cards too.
+- Every above or below link was observed, isn't implied by the others, and has one slot at each end.
+- Every layer has a card. A continuation card is never empty, and only holds links that had no slot
+  on the card before it.
+- The text has an 80-column line for each card, with every slot in its own columns. No two layers
+  have the same name.
+
+Also proved:
+- The pairs that the old reader's answer is checked against, and that `compare` starts from, are
+  exactly those that the observations imply.
+- A site is only refused as circular if no dating of its layers makes all its observations true.
+  Each circle that's found is made of the site's own observations, and can't be dated either. That
+  rests on a check, on every run, that its steps join up. Listing it by line is only tested.
+- A run that's refused, or that compares, saves nothing. Cards are only saved to `--out` once the
+  system has said that it isn't the observations file. A link that's made after that isn't noticed.
+
+Checked on every run, before any card is given out. It's proved that these checks are made:
+- The grouping puts the layers in an order that fits every observation, so no circle gets through.
+- Layers share a group only if they were observed to be the same, directly or through others.
 - The old reader recovers from the finished text exactly the pairs that the observations imply.
-  Working out those implied pairs is only tested.
+  Turning its answer into pairs of the site's layers is only tested.
 
-Only tested: reading the observations, grouping layers and their same as links, finding circles, the
-comparison, saving (through simulated crashes), and all the Python. Grouping, circles, cards and pairs
-are tested against a plain model on generated sites.
+Only tested: reading the observations, the filing order of names, which of several links between two
+groups stays, finding circles and choosing which to list, the counts and lists of `compare`, exit
+codes, writing the text out (through simulated crashes), and all the Python.
+
+Reading, grouping, circles, the pairs, the whole card file and the whole comparison are tested
+against a plain model, on generated sites of up to 140 layers with full cards and names of up to
+eight characters. test/large.py runs the built program on sites of 10,000 layers.
