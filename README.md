@@ -79,7 +79,7 @@ Also proved:
   Each circle that's found is made of the site's own observations, and can't be dated either. That
   rests on a check, on every run, that its steps join up. Listing it by line is only tested.
 - A run that's refused, or that compares, saves nothing. Cards are only saved to `--out` once the
-  system has said that it isn't the observations file. A link that's made after that isn't noticed.
+  system has said that it isn't the observations file. A rename after that isn't noticed.
 
 Checked on every run, before any card is given out. It's proved that these checks are made:
 - The grouping puts the layers in an order that fits every observation, so no circle gets through.
