@@ -1,5 +1,7 @@
 // These tests run the real main, and the real Python, on a simulated machine.
 import glue
+import io
+import sim
 import server/scenarios {
   CommandResult, check_all_or_nothing, check_concurrent, read_file, run_command, write_file,
 }
@@ -70,6 +72,19 @@ test "the observations aren't overwritten" with scenarios {
     expect run_command("write pair --out ./pair")
       == refusal(2, "--out would overwrite the observations")
     expect read_file("pair") == "1 above 2\n"
+  })
+}
+
+test "observations that are renamed to --out during a run aren't overwritten" with scenarios {
+  with_tool(() => {
+    _ = sim.pause_at_file_operation(
+      4,
+      1m,
+      () => run_command("write pair --out cards"),
+      _ => io.rename("pair", "cards"),
+    )
+
+    expect read_file("cards") == "1 above 2\n"
   })
 }
 
