@@ -31,6 +31,13 @@ claim before save_cards(_, out) {
   }
 }
 
+// Making the cards can take a while, so it's only an answer from after that which counts.
+claim before save_cards(_, out) {
+  if out is not none {
+    after make_cards(_) returned _ { io.is_same_file returned false }
+  }
+}
+
 // Writes excavation layer cards without losing any of the sequence.
 type Command =
   | write(observations: cli.File, WriteOptions)  // write the cards, or list a contradiction

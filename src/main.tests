@@ -1,4 +1,5 @@
 // These tests run the real main, and the real Python, on a simulated machine.
+import file_details
 import glue
 import io
 import sim
@@ -85,6 +86,49 @@ test "observations that are renamed to --out during a run aren't overwritten" wi
     )
 
     expect read_file("cards") == "1 above 2\n"
+  })
+}
+
+// The ways that "cards" can come to be the observations in "pair".
+type Mixup = renamed | linked | linked_back | edited_and_linked
+
+fn mix_up(mixup: Mixup) {
+  io.remove("cards")
+  match mixup {
+    :renamed => io.rename("pair", "cards")
+    :linked => file_details.make_symlink("pair", "cards")
+    :linked_back => {
+      io.rename("pair", "cards")
+      file_details.make_symlink("cards", "pair")
+    }
+    :edited_and_linked => {
+      io.save("pair", "1 above 2\n")  // As in most editors, a new file takes the old one's name.
+      file_details.make_symlink("pair", "cards")
+    }
+  }
+}
+
+test "the observations survive any mix-up of names before the cards are ready" with scenarios {
+  (mixup, operation) = (each(Mixup.all), each(1..=12))
+  with_tool(() => {
+    (run, was_in_time) = sim.pause_at_file_operation(
+      operation,
+      1m,
+      () => run_command("write pair --out cards"),
+      _ => {
+        is_in_time = OldPrograms.read_sequence.calls.is_empty()
+        if is_in_time { mix_up(mixup) }
+        is_in_time
+      },
+    )
+
+    if was_in_time == true {
+      expect operation < 12  // So no operation was left out.
+      expect io.read_text("cards") == "1 above 2\n"
+      expect run.exit_code == 2
+    } else {
+      expect operation > 1 and read_file("cards") == pair_cards
+    }
   })
 }
 
