@@ -78,8 +78,9 @@ Also proved:
 - A site is only refused as circular if no dating of its layers makes all its observations true.
   Each circle that's found is made of the site's own observations, and can't be dated either. That
   rests on a check, on every run, that its steps join up. Listing it by line is only tested.
-- A run that's refused, or that compares, saves nothing. Cards are only saved to `--out` once the
-  system has said that it isn't the observations file. A rename after that isn't noticed.
+- A run that's refused, or that compares, saves nothing. Once the cards are ready, and before they're
+  saved, `--out` is checked not to be the observations file. Recognizing that file after a rename is
+  only tested, and a rename during the save itself isn't noticed.
 
 Checked on every run, before any card is given out. It's proved that these checks are made:
 - The grouping puts the layers in an order that fits every observation, so no circle gets through.

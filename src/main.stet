@@ -20,21 +20,17 @@ claim before save_cards(cards, _) {
   }
 }
 
-// **`--out` never overwrites the observations.**
+// **`--out` never overwrites the observations,** even if they've been renamed. Making the cards can
+// take a while, so only an answer from after that counts.
 claim before save_cards(_, out) {
   if out is some(path) {
-    every read_observations(file) returned _ {
-      any io.is_same_file(first, second) returned is_input {
-        first == file.path() and second == path and not is_input
+    open_observations called and every open_observations(file) returned _ {
+      after make_cards(_) returned _ {
+        leads_to(path) returned false and any io.is_same_file(first, second) returned is_input {
+          first == file.path() and second == path and not is_input
+        }
       }
     }
-  }
-}
-
-// Making the cards can take a while, so it's only an answer from after that which counts.
-claim before save_cards(_, out) {
-  if out is not none {
-    after make_cards(_) returned _ { io.is_same_file returned false }
   }
 }
 
@@ -61,8 +57,13 @@ type Failure { problem: Problem, message: Text }
 
 fn Failure.new(problem: Problem, take message: Text) -> Failure { Failure { problem, message } }
 
-fn read_observations(file: cli.File) -> Text {
-  io.read_text(file.path()) catch e { fail Failure(:bad_input, "{e}") }
+fn open_observations(observations: cli.File) -> io.File {
+  io.open(observations.path()) catch e { fail Failure(:bad_input, "{e}") }
+}
+
+fn read_observations(file: io.File) -> Text {
+  bytes = file.read_all() catch e { fail Failure(:bad_input, "{e}") }
+  bytes.into_text() else fail Failure(:bad_input, "{file.error(:not_utf8)}")
 }
 
 fn parse_site(text: Str) -> Site {
@@ -92,9 +93,16 @@ fn save_cards(cards: CardFile, out: Path?) {
   }
 }
 
+fn leads_to(path: Path, file: io.File) -> Bool {
+  io.stat(path) is some(found) and found.is_same_file(file.stat())
+}
+
 fn write(observations: cli.File, out: Path?) {
+  file = open_observations(observations)
+  cards = make_cards(parse_site(read_observations(file)))
   if out is some(path) {
-    is_input = io.is_same_file(observations.path(), path) catch e {
+    // By now the file may have another name, or an editor may have put a new one in its place.
+    is_input = (io.is_same_file(observations.path(), path) or leads_to(path, file)) catch e {
       fail Failure(:bad_input, "{e}")
     }
 
@@ -103,11 +111,11 @@ fn write(observations: cli.File, out: Path?) {
     }
   }
 
-  save_cards(make_cards(parse_site(read_observations(observations))), out)
+  save_cards(cards, out)
 }
 
 fn compare(observations: cli.File) {
-  text = read_observations(observations)
+  text = read_observations(open_observations(observations))
   site = parse_site(text)
   new = make_cards(site)
   old_cards = OldPrograms.write_cards(text) catch e {
