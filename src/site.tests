@@ -17,6 +17,10 @@ test "any system's line endings and a byte-order mark are accepted" {
   expect quoted("\u{feff}# Trench 1{end}1 above 2{end}") == ["line 2: 1 above 2"]
 }
 
+test "an observation after a Unicode line break isn't lost in the comment before it" {
+  expect Site.parse("1 above 2\n# Trench 2\u{2028}2 above 3\n") fails BadLine { line: 2, .. }
+}
+
 test "numbers are filed by value, and different spellings are different layers" {
   expect Site.parse("a9\nA10\n10\nA9\n9\n09\n9b").names
     == ["09", "9", "9b", "10", "A9", "A10", "a9"]
