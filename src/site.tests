@@ -21,6 +21,25 @@ test "an observation after a Unicode line break isn't lost in the comment before
   expect Site.parse("1 above 2\n# Trench 2\u{2028}2 above 3\n") fails BadLine { line: 2, .. }
 }
 
+// All that Unicode counts as ending a line.
+const line_ends: List<Text> = ["\n", "\r", "\r\n", "\x0b", "\x0c", "\u{85}", "\u{2028}", "\u{2029}"]
+
+test "however its lines end, a file is read whole or refused" {
+  lines = ["", "# a pit", " 3", "3 above 4", "5 below 3 # a floor"]
+  (first, second, third) = (lines[each(0..5)], lines[each(0..5)], lines[each(0..5)])
+  plain = Site.parse("{first}\n{second}\n{third}")
+  for one in line_ends {
+    for other in line_ends {
+      site = Site.parse("{first}{one}{second}{other}{third}") catch _ {
+        expect not line_ends[..3].has(one) or not line_ends[..3].has(other)
+        continue
+      }
+
+      expect site.names == plain.names and site.observations.size == plain.observations.size
+    }
+  }
+}
+
 test "numbers are filed by value, and different spellings are different layers" {
   expect Site.parse("a9\nA10\n10\nA9\n9\n09\n9b").names
     == ["09", "9", "9b", "10", "A9", "A10", "a9"]
