@@ -23,7 +23,10 @@
 ## Other rules
 - Names are compared exactly, so `7` and `007`, or `a1` and `A1`, are different layers.
 - Layers are filed by name, with numbers in order of value: 9, 10, A9, A10.
-- The observations file is UTF-8, with any system's line endings. Only its first bad line is reported.
+- The observations file is UTF-8, with lines that end in LF, CR LF or CR. Only its first bad line is
+  reported.
+- A comment is refused if it has any other line break (vertical tab, form feed, NEL, U+2028 or
+  U+2029) with more text after it, unless that text begins with `#` too.
 - A layer that's above itself, or above one that it's the same as, is a circle.
 - Where circles share layers, only one is listed: the shortest through the first above or below line
   among them. Mending it may bring another to light.

@@ -37,7 +37,7 @@ test "an empty site has nothing to list" {
 
 test "the old writer reads every form of file that the new one does" {
   end = each("\n", "\r\n", "\r")
-  text = "\u{feff}1\tabove 2 # \u{2028}2 above 1{end}{end}# a pit{end}2 same \x0c as 3{end}4"
+  text = "\u{feff}1\tabove 2 # \u{2028}# 2 above 1{end}{end}# a pit{end}2 same \x0c as 3{end}4"
   expect report_of(text, text)
     .contains("Old writer: 4 cards, 2 pairs recovered, 0 lost, 0 invented")
 }

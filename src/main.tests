@@ -60,9 +60,12 @@ test "bad input is refused, and the card file is left alone" with scenarios {
   with_tool(() => {
     write_file("typo", "1 above 2\n2 abvoe 3\n")
     write_file("binary", [0xff])
+    write_file("hidden", "# Trench 1\u{85}1 above 2\u{85}")
     expect run_command("write typo -o cards")
       == refusal(2, "line 2: expected A above B, A below B, A same as B, or a layer by itself")
     expect run_command("write x -o cards") == refusal(2, "\"x\": no such file or folder")
+    expect run_command("write hidden -o cards")
+      == refusal(2, "line 1: the comment goes on past a line break that isn't LF or CR")
     expect run_command("write binary -o cards").exit_code == 2
     expect read_file("cards") == "last week's cards"
   })

@@ -28,7 +28,7 @@ pub fn Observation.upper_and_lower(self) -> (Layer, Layer) {
 pub data Site { names: List<Name>, observations: List<Observation> }
   where observations.all(each => each.subject < names.size and each.other < names.size)
 
-pub type Mistake = not_an_observation | bad_name(Text)
+pub type Mistake = not_an_observation | bad_name(Text) | hidden_line
 pub data BadLine { line: Int, mistake: Mistake }
 
 pub fn BadLine.message(self) -> Text {
@@ -39,13 +39,33 @@ pub fn BadLine.message(self) -> Text {
       rule = "a name has at most {max_name_size} of A-Z a-z 0-9 . - _ /"
       "line {@line}: \"{printf.replace_control_chars(word)}\" can't go on a card: {rule}"
     }
+    :hidden_line => "line {@line}: the comment goes on past a line break that isn't LF or CR"
   }
 }
 
 type Entry = layer(Name) | observation(Name, Relation, Name)
 
+// Editors may show Unicode's other line breaks as the end of a line, but the old writer doesn't
+// stop at them. So there's no telling whether what follows one was meant as part of the comment.
+fn hides_a_line(comment: Str) -> Bool {
+  var is_in_comment = true
+  for c in comment.chars {
+    match c {
+      '\x0b' | '\x0c' | '\u{85}' | '\u{2028}' | '\u{2029}' => is_in_comment = false
+      '#' => is_in_comment = true
+      else => if not is_in_comment and not c.is_space() { return true }
+    }
+  }
+
+  false
+}
+
 // Returns none for a line that's blank or only a comment.
 fn parse_entry(line: Int, text: Str) -> Entry? {
+  if text.cut('#') is (_, some(comment)) and hides_a_line(comment) {
+    fail BadLine { line, mistake: :hidden_line }
+  }
+
   var words = text.words().list()
   if words.find_where(word => word.starts_with("#")) is some(comment) { words.truncate(comment) }
   if words.is_empty() { return none }

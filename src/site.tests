@@ -40,6 +40,11 @@ test "however its lines end, a file is read whole or refused" {
   }
 }
 
+test "a line break that hides nothing may be in a comment" {
+  end = line_ends[each(0..line_ends.size)]
+  expect quoted("1 above 2 # a pit{end} # its fill{end} ") == ["line 1: 1 above 2"]
+}
+
 test "numbers are filed by value, and different spellings are different layers" {
   expect Site.parse("a9\nA10\n10\nA9\n9\n09\n9b").names
     == ["09", "9", "9b", "10", "A9", "A10", "a9"]
