@@ -141,6 +141,13 @@ test "cards that can't be saved are reported" with scenarios {
   })
 }
 
+test "an --out that's a link to itself can't be written" with scenarios {
+  with_tool(() => {
+    file_details.make_symlink("knot", "knot")
+    expect run_command("write pair --out knot").exit_code == 3
+  })
+}
+
 test "cards that the old reader misreads aren't saved" with scenarios {
   OldPrograms.read_sequence.answer_next(Recovered { layers: ["1", "2"], earlier: [[], []] })
   with_tool(() => {
