@@ -148,6 +148,24 @@ test "an --out that's a link to itself can't be written" with scenarios {
   })
 }
 
+test "whatever is wrong with --out, it's the output that's blamed" with scenarios {
+  out = each(
+    "locked/cards",
+    "read_only/cards",
+    "locked",
+    "pair/cards",
+    "knot/cards",
+    "x".repeat(300),
+  )
+  with_tool(() => {
+    file_details.make_folder("locked", 0)
+    file_details.make_folder("read_only", 0o500)
+    file_details.make_symlink("knot", "knot")
+    run = run_command("write pair --out {out}")
+    expect run.exit_code == 3 and run.stderr.starts_with("layer-cards: can't write the cards: ")
+  })
+}
+
 test "cards that the old reader misreads aren't saved" with scenarios {
   OldPrograms.read_sequence.answer_next(Recovered { layers: ["1", "2"], earlier: [[], []] })
   with_tool(() => {
