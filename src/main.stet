@@ -103,7 +103,7 @@ fn write(observations: cli.File, out: Path?) {
   if out is some(path) {
     // By now the file may have another name, or an editor may have put a new one in its place.
     is_input = (io.is_same_file(observations.path(), path) or leads_to(path, file)) catch e {
-      fail Failure(:bad_input, "{e}")
+      fail Failure(:output_lost, "can't write the cards: {e}")
     }
 
     if is_input {
