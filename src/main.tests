@@ -215,3 +215,24 @@ test "nothing is compared if the old cards are of other layers" with scenarios {
     )
   })
 }
+
+// When Python's process dies, as it does if memory runs out, the call to it panics.
+type Crashing { survives_reading: Bool }
+
+Crashing is OldPrograms {
+  fn write_cards(self, _observations: Str) -> Text fails glue.LibraryError { panic("killed") }
+
+  fn read_sequence(self, _cards: Str) -> Recovered fails glue.LibraryError {
+    if not @survives_reading { panic("killed") }
+    Recovered { layers: ["1"], earlier: [[]] }
+  }
+}
+
+test "an old reader that's killed has failed"
+    with scenarios, OldPrograms = Crashing { survives_reading: false } {
+  sim.allow_panics(1)
+  with_tool(() => {
+    expect run_command("write single --out cards").exit_code == 4
+    expect read_file("cards") == "last week's cards"
+  })
+}
