@@ -236,3 +236,19 @@ test "an old reader that's killed has failed"
     expect read_file("cards") == "last week's cards"
   })
 }
+
+test "a crash of either old program is its failure, in either command" with scenarios {
+  (command, survives_reading, failure) = each(
+    ("write single", false, "the old reader can't read the new cards"),
+    ("compare single", false, "the old reader can't read the new cards"),
+    ("compare single", true, "the old writer failed"),
+  )
+  sim.allow_panics(1)
+  with OldPrograms = Crashing { survives_reading } {
+    with_tool(() => {
+      run = run_command(command)
+      expect run.exit_code == 4 and run.stdout == ""
+      expect run.stderr.ends_with("layer-cards: {failure}: Python stopped without an answer\n")
+    })
+  }
+}
