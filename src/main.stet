@@ -34,6 +34,9 @@ claim before save_cards(_, out) {
   }
 }
 
+// Python is only called in ways that survive its crash.
+claim never uses OldPrograms except [old_programs.write_cards, old_programs.read_sequence]
+
 // Writes excavation layer cards without losing any of the sequence.
 type Command =
   | write(observations: cli.File, WriteOptions)  // write the cards, or list a contradiction
@@ -78,7 +81,7 @@ fn make_cards(site: Site) -> CardFile {
     fail match e {
       Contradiction(found) => Failure(:circular, found.message(site))
       Unreadable(found) =>
-        Failure(:old_program, "the old reader misreads the new cards: {found.reason}")
+        Failure(:old_program, "the old reader can't read the new cards: {found.reason}")
     }
   }
 }
@@ -118,7 +121,7 @@ fn compare(observations: cli.File) {
   text = read_observations(open_observations(observations))
   site = parse_site(text)
   new = make_cards(site)
-  old_cards = OldPrograms.write_cards(text) catch e {
+  old_cards = old_programs.write_cards(text) catch e {
     fail Failure(:old_program, "the old writer failed: {e.message}")
   }
 

@@ -1,5 +1,6 @@
 // The older writer and reader, which are in legacy/. old_programs.py answers the port.
 import glue
+import tasks
 
 // A bit for each layer, in little-endian words of 64. A large site has far too many pairs to pass
 // one by one.
@@ -12,4 +13,19 @@ pub data Recovered { layers: List<Text>, earlier: List<LayerBits> }
 pub port OldPrograms {
   write_cards(observations: Str) readonly -> Text fails glue.LibraryError
   read_sequence(cards: Str) readonly -> Recovered fails glue.LibraryError
+}
+
+// A call panics if Python's process dies, as when the system kills it for want of memory.
+fn surviving_a_crash<R: Copy + Owned>(call: concurrent fn() -> R fails glue.LibraryError) -> R {
+  tasks.isolated(() => call()) catch tasks.StopReport(_) {
+    fail glue.LibraryError { message: "Python stopped without an answer" }
+  }
+}
+
+pub fn write_cards(observations: Str) -> Text {
+  surviving_a_crash(() => OldPrograms.write_cards(observations))
+}
+
+pub fn read_sequence(cards: Str) -> Recovered {
+  surviving_a_crash(() => OldPrograms.read_sequence(cards))
 }

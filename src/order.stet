@@ -99,7 +99,7 @@ pub fn Order.recovered_from(cards: Str, site: Site) -> Order {
     any OldPrograms.read_sequence(text) returned _ { text == cards }
   }
 
-  recovered = OldPrograms.read_sequence(cards) catch glue.LibraryError(e) {
+  recovered = old_programs.read_sequence(cards) catch glue.LibraryError(e) {
     fail Unreadable { reason: "{e.message}" }
   }
 
