@@ -65,7 +65,7 @@ tested.
 Proved, of any cards that are given out:
 - Their slots imply exactly the earlier-and-later pairs that the observations do, and make the same
   layers equivalent. This rests on the checks of the grouping, below.
-- Every above link has its matching below link, and a same as link is on both cards too.
+- Every above link has its matching below link, and a same as link has one slot at each end too.
 - Every above or below link was observed, isn't implied by the others, and has one slot at each end.
 - Every layer has a card. A continuation card is never empty, and only holds links that had no slot
   on the card before it.

@@ -65,19 +65,24 @@ spec fn continues(previous: Card, card: Card) -> Bool {
     and (card.slots.same_as.size == 0 or previous.slots.same_as.size == 2)
 }
 
-// Whether no layer is named twice in one layer's above slots, or twice in its below slots.
+// Whether no layer is named twice in one layer's slots of one kind.
 pub spec fn Deck.has_no_link_twice(self) -> Bool { has_no_link_twice(@cards) }
 
 spec fn has_no_link_twice(cards: [Card]) -> Bool {
   opaque
   every i, card in cards {
-    has_no_repeats(card.slots.above) and has_no_repeats(card.slots.below) and every j in 0..i {
+    card.slots.are_each_named_once() and every j in 0..i {
       if cards[j].layer == card.layer {
         (every other in card.slots.above { not cards[j].slots.above.has(other) })
           and (every other in card.slots.below { not cards[j].slots.below.has(other) })
+          and (every other in card.slots.same_as { not cards[j].slots.same_as.has(other) })
       }
     }
   }
+}
+
+spec fn Neighbors.are_each_named_once(self) -> Bool {
+  has_no_repeats(@above) and has_no_repeats(@below) and has_no_repeats(@same_as)
 }
 
 spec fn has_no_repeats<T: Exact>(items: [T]) -> Bool {
@@ -150,7 +155,9 @@ fn cards_of_each(above: [List<Layer>], below: [List<Layer>], same_as: [List<Laye
   require above.size == below.size == same_as.size
   claim have_in_slots(result, above, below, same_as)
   claim are_filed(result), are_of_layers_up_to(result, above.size)
-  claim if none_repeats(above) and none_repeats(below) { has_no_link_twice(result) }
+  claim if none_repeats(above) and none_repeats(below) and none_repeats(same_as) {
+    has_no_link_twice(result)
+  }
 
   var cards = List<Card>()
   for layer in 0..above.size {
@@ -176,10 +183,14 @@ fn same_as_pairs(groups: [Size]) -> List<(Layer, Layer)> {
     every b: Layer { result.has((a, b)) == are_chained(groups, a, b) }
   }
 
+  claim has_no_repeats(result)
+
   var pairs = List<(Layer, Layer)>(), latest = Map<Size, Layer>()
   for layer, group in groups {
     invariant every done in 0..layer { latest.get(groups[done]) is some(last) and last >= done }
     invariant every key, last in latest { last < layer and groups[last] == key }
+
+    invariant has_no_repeats(pairs)
 
     // The pairs so far are the chains among the layers so far.
     invariant every a: Layer {
@@ -239,9 +250,7 @@ fn cards_of(layer: Layer, neighbors: Neighbors) -> List<Card> {
   }
 
   claim are_filed(result), every card in result { card.layer == layer }
-  claim if has_no_repeats(neighbors.above) and has_no_repeats(neighbors.below) {
-    has_no_link_twice(result)
-  }
+  claim if neighbors.are_each_named_once() { has_no_link_twice(result) }
 
   // **No needless continuation card.** With one card fewer, some kind of slot would run out.
   claim result.size >= 1
