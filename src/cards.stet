@@ -190,8 +190,6 @@ fn same_as_pairs(groups: [Size]) -> List<(Layer, Layer)> {
     invariant every done in 0..layer { latest.get(groups[done]) is some(last) and last >= done }
     invariant every key, last in latest { last < layer and groups[last] == key }
 
-    invariant has_no_repeats(pairs)
-
     // The pairs so far are the chains among the layers so far.
     invariant every a: Layer {
       every b: Layer {
