@@ -8,6 +8,15 @@
   recording sheets mean the opposite. Which way do this site's cards go?
 - The old reader is taken to pool all the cards of one layer, though the old writer only ever makes
   one. Continuation cards depend on that.
+- `--out` replaces any file but the observations of that same run. So `write --out a.txt b.txt`
+  replaces the observations in a.txt, and an empty observations file empties the card file. Should
+  it refuse to replace what isn't a card file, and refuse a site with no layers?
+- Any word that fits is a layer. If `-` is written for "nothing", `1 above -` and `- above 2` put 1
+  above 2. And `2.` or `02` isn't `2`, so a slip splits the sequence without a warning. Should a
+  name have to begin and end with a letter or a digit, and should such near twins be refused?
+- A link is never moved to an equivalent layer, so a layer can get a continuation card while one that
+  it's the same as has empty slots. Does that count as "necessary"? Moving it would save the card,
+  but record a link that nobody saw.
 
 ## Rules that must always hold
 1. The old reader gets exactly the earlier-and-later pairs from my cards that my observations imply.

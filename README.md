@@ -30,8 +30,9 @@ Both commands refuse a circular sequence:
       line 3: 3 same as 2
       line 4: 1 below 3
 
-The exit code is 0 for success (even if the writers differ), 1 for a circle, 2 for bad input, 3 if
-the output can't be written, and 4 if an old program fails or misreads the new cards.
+The exit code is 0 for success (even if the writers differ), 1 for a circle, 2 for bad input or a
+missing tmp/main.foreign, 3 if the output can't be written, and 4 if an old program fails or misreads
+the new cards.
 
 The old programs also run by themselves:
 
