@@ -1,22 +1,12 @@
 # Notes
 
 ## Open questions
-- SPEC.md gives no card layout, and no older program to take one from. The layout here is 80 columns,
-  with three slots for above, three for below and two for same as, so a layer's name has at most
-  eight characters. Do the registrar's real cards match?
-- A card reads as a sentence: the "above" slots of 101 hold the layers that 101 is above. Some
-  recording sheets mean the opposite. Which way do this site's cards go?
-- The old reader is taken to pool all the cards of one layer, though the old writer only ever makes
-  one. Continuation cards depend on that.
 - `--out` replaces any file but the observations of that same run. So `write --out a.txt b.txt`
   replaces the observations in a.txt, and an empty observations file empties the card file. Should
   it refuse to replace what isn't a card file, and refuse a site with no layers?
 - Any word that fits is a layer. If `-` is written for "nothing", `1 above -` and `- above 2` put 1
   above 2. And `2.` or `02` isn't `2`, so a slip splits the sequence without a warning. Should a
   name have to begin and end with a letter or a digit, and should such near twins be refused?
-- A link is never moved to an equivalent layer, so a layer can get a continuation card while one that
-  it's the same as has empty slots. Does that count as "necessary"? Moving it would save the card,
-  but record a link that nobody saw.
 
 ## Rules that must always hold
 1. The old reader gets exactly the earlier-and-later pairs from my cards that my observations imply.
@@ -30,6 +20,9 @@
    overwrites my observations.
 
 ## Other rules
+- A card has 80 columns, with three slots for above, three for below and two for same as. Its above
+  slots hold the layers that its layer is above.
+- The old reader pools all the cards of one layer. Continuation cards depend on that.
 - Names are compared exactly, so `7` and `007`, or `a1` and `A1`, are different layers.
 - Layers are filed by name, with numbers in order of value: 9, 10, A9, A10.
 - The observations file is UTF-8, with lines that end in LF, CR LF or CR. Only its first bad line is
@@ -39,8 +32,9 @@
 - A layer that's above itself, or above one that it's the same as, is a circle.
 - Where circles share layers, only one is listed: the shortest through the first above or below line
   among them. Mending it may bring another to light.
-- An above or below link stays on the two layers that it was observed between, even if an equivalent
-  layer has a slot to spare. Of several between the same two groups, the first in filing order stays.
+- An above or below link stays on the two layers that it was observed between, even if moving it to
+  an equivalent layer would save a card. Of several between the same two groups, the first in filing
+  order stays.
 - Equivalent layers are chained in filing order: each card's same as slots name the member before it
   and the one after it, whichever pairs were observed.
 - The order of the observations doesn't change the cards.
