@@ -13,6 +13,8 @@ const pair_cards = "1       1       2".pad_end(80)
   + "2       1                               1".pad_end(80)
   + "\n"
 
+const last_weeks_cards = "9       1".pad_end(80) + "\n"
+
 fn with_tool(scene: fn()) {
   scenarios.run(
     main,
@@ -21,7 +23,7 @@ fn with_tool(scene: fn()) {
       ("pair", "1 above 2\n"),
       ("single", "1\n"),
       ("circle", "1 above 2\n2 above 9\n3 same as 2\n1 below 3\n"),
-      ("cards", "last week's cards"),
+      ("cards", last_weeks_cards),
     ],
     scene,
   )
@@ -52,7 +54,7 @@ test "a circle is listed, and gets no cards" with scenarios {
     expect run_command("write circle") == refusal(1, circle_message)
     expect run_command("compare circle") == refusal(1, circle_message)
     expect run_command("write circle --out cards") == refusal(1, circle_message)
-    expect read_file("cards") == "last week's cards"
+    expect read_file("cards") == last_weeks_cards
   })
 }
 
@@ -67,7 +69,7 @@ test "bad input is refused, and the card file is left alone" with scenarios {
     expect run_command("write hidden -o cards")
       == refusal(2, "line 1: the comment goes on past a line break that isn't LF or CR")
     expect run_command("write binary -o cards").exit_code == 2
-    expect read_file("cards") == "last week's cards"
+    expect read_file("cards") == last_weeks_cards
   })
 }
 
@@ -76,6 +78,34 @@ test "the observations aren't overwritten" with scenarios {
     expect run_command("write pair --out ./pair")
       == refusal(2, "--out would overwrite the observations")
     expect read_file("pair") == "1 above 2\n"
+  })
+}
+
+fn not_a_card_file(name: Str) -> CommandResult {
+  refusal(2, "--out would overwrite \"{name}\", which isn't a card file")
+}
+
+test "another trench's observations aren't overwritten" with scenarios {
+  observations = each("1 above 2\n", "1 above 2".pad_end(80) + "\n")
+  with_tool(() => {
+    write_file("a.txt", observations)
+    write_file("b.txt", "3 above 4\n")
+    expect run_command("write --out a.txt b.txt") == not_a_card_file("a.txt")
+    expect read_file("a.txt") == observations and read_file("b.txt") == "3 above 4\n"
+    expect run_command("write a.txt") == CommandResult { stdout: pair_cards }
+  })
+}
+
+test "a card file from Windows is replaced, even with no ending on its last line" with scenarios {
+  with_tool(() => {
+    write_file("cards.txt", pair_cards.trim_suffix("\n").replace("\n", "\r\n"))
+    write_file("b.txt", "3 above 4\n")
+    expect run_command("write b.txt --out cards.txt") == CommandResult {}
+    expect read_file("cards.txt")
+      == "3       1       4".pad_end(80)
+        + "\n"
+        + "4       1                               3".pad_end(80)
+        + "\n"
   })
 }
 
@@ -170,7 +200,7 @@ test "cards that the old reader misreads aren't saved" with scenarios {
   OldPrograms.read_sequence.answer_next(Recovered { layers: ["1", "2"], earlier: [[], []] })
   with_tool(() => {
     expect run_command("write pair --out cards").exit_code == 4
-    expect read_file("cards") == "last week's cards"
+    expect read_file("cards") == last_weeks_cards
   })
 }
 
@@ -233,7 +263,7 @@ test "an old reader that's killed has failed"
   sim.allow_panics(1)
   with_tool(() => {
     expect run_command("write single --out cards").exit_code == 4
-    expect read_file("cards") == "last week's cards"
+    expect read_file("cards") == last_weeks_cards
   })
 }
 
