@@ -4,8 +4,10 @@ import glue
 import io
 import sim
 import server/scenarios {
-  CommandResult, check_all_or_nothing, check_concurrent, read_file, run_command, write_file,
+  CommandResult, check_all_or_nothing, check_concurrent, read_file, read_file_bytes, run_command,
+  write_file,
 }
+import ./old_files
 import ./old_programs { OldPrograms, Recovered }
 
 const pair_cards = "1       1       2".pad_end(80)
@@ -109,6 +111,44 @@ test "a card file from Windows is replaced, even with no ending on its last line
   })
 }
 
+test "any file of cards is replaced, and so is an empty one" (seed: u32) with scenarios {
+  with_tool(() => {
+    write_file("cards", old_files.draw(seed, none))
+    expect run_command("write pair --out cards") == CommandResult {}
+    expect read_file("cards") == pair_cards
+  })
+}
+
+test "a file with any line that isn't a card is left as it was" with scenarios {
+  kind = each(0..old_files.other_lines.size)
+  before = old_files.draw(u32(kind), old_files.other_lines[kind])
+  with_tool(() => {
+    write_file("cards", before)
+    expect run_command("write pair --out cards") == not_a_card_file("cards")
+    expect read_file_bytes("cards") == before
+  })
+}
+
+test "it's the file that a link leads to that has to hold cards" with scenarios {
+  with_tool(() => {
+    file_details.make_symlink("single", "to_single")
+    file_details.make_symlink("cards", "to_cards")
+    expect run_command("write pair --out to_single") == not_a_card_file("to_single")
+    expect run_command("write pair --out to_cards") == CommandResult {}
+    expect read_file("single") == "1\n" and read_file("cards") == pair_cards
+  })
+}
+
+test "a file that can't be read is left as it was" with scenarios {
+  with_tool(() => {
+    file_details.chmod("cards", 0o200)
+    expect run_command("write pair --out cards")
+      == refusal(3, "can't write the cards: \"cards\": access is denied")
+    file_details.chmod("cards", 0o600)
+    expect read_file("cards") == last_weeks_cards
+  })
+}
+
 test "observations that are renamed to --out during a run aren't overwritten" with scenarios {
   with_tool(() => {
     _ = sim.pause_at_file_operation(
@@ -159,6 +199,28 @@ test "the observations survive any mix-up of names before the cards are ready" w
       expect operation < 12  // So no operation was left out.
       expect io.read_text("cards") == "1 above 2\n"
       expect run.exit_code == 2
+    } else {
+      expect operation > 1 and read_file("cards") == pair_cards
+    }
+  })
+}
+
+test "other observations survive a move to --out before the cards are ready" with scenarios {
+  operation = each(1..=12)
+  with_tool(() => {
+    (run, was_in_time) = sim.pause_at_file_operation(
+      operation,
+      1m,
+      () => run_command("write pair --out cards"),
+      _ => {
+        is_in_time = OldPrograms.read_sequence.calls.is_empty()
+        if is_in_time { io.rename("single", "cards") }
+        is_in_time
+      },
+    )
+
+    if was_in_time == true {
+      expect operation < 12 and run == not_a_card_file("cards") and read_file("cards") == "1\n"
     } else {
       expect operation > 1 and read_file("cards") == pair_cards
     }
