@@ -1,9 +1,7 @@
 # Notes
 
 ## Open questions
-- `--out` replaces any file but the observations of that same run. So `write --out a.txt b.txt`
-  replaces the observations in a.txt, and an empty observations file empties the card file. Should
-  it refuse to replace what isn't a card file, and refuse a site with no layers?
+- An empty observations file empties the card file. Should it refuse a site with no layers?
 - Any word that fits is a layer. If `-` is written for "nothing", `1 above -` and `- above 2` put 1
   above 2. And `2.` or `02` isn't `2`, so a slip splits the sequence without a warning. Should a
   name have to begin and end with a letter or a digit, and should such near twins be refused?
@@ -18,6 +16,7 @@
    its slots have run out.
 6. A refused run leaves my card file as it was, no run leaves it half written, and `--out` never
    overwrites my observations.
+7. `--out` never replaces a file that holds anything but cards.
 
 ## Other rules
 - A card has 80 columns, with three slots for above, three for below and two for same as. Its above
@@ -38,3 +37,10 @@
 - Equivalent layers are chained in filing order: each card's same as slots name the member before it
   and the one after it, whichever pairs were observed.
 - The order of the observations doesn't change the cards.
+- `--out` is checked once the cards are ready, so a bad line or a circle is reported first. The
+  refusal for the run's own observations comes before the one for a file that isn't a card file.
+- A card file is UTF-8. A blank line, a CR with no LF, or a byte-order mark that makes a line 81
+  characters long means that it isn't one. A card's number is just digits.
+- An ordinary file that can't be read isn't replaced, even if it's empty.
+- `--out` adds to /dev/stdout, /dev/stderr, /dev/fd/1 and /dev/fd/2 even if the shell has sent them
+  to a file. Under any other name, that file is checked like the rest.

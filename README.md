@@ -13,6 +13,12 @@ and the folder tmp/main.foreign, which has to stay beside it.
     tmp/main write examples/trench.txt --out tmp/cards.txt   # saves them
     tmp/main compare examples/trench.txt
 
+`--out` only replaces an ordinary file if it's empty or a card file. In a card file every line has 80
+characters, with one word in columns 1 to 8 and a whole number in columns 9 to 16, each starting in
+its first column and padded with spaces. Lines end in LF or CR LF, and the last needs no ending. Any
+other file is left as it was, with exit code 2, or 3 if it can't be read. Devices and pipes are
+written to, and never read.
+
 `compare` runs both writers, and has the old reader read the cards of each:
 
     The observations imply 32 earlier-and-later pairs.
@@ -80,8 +86,9 @@ Also proved:
   Each circle that's found is made of the site's own observations, and can't be dated either. That
   rests on a check, on every run, that its steps join up. Listing it by line is only tested.
 - A run that's refused, or that compares, saves nothing. Once the cards are ready, and before they're
-  saved, `--out` is checked not to be the observations file. Recognizing that file after a rename is
-  only tested, and a rename during the save itself isn't noticed.
+  saved, `--out` is checked not to be the observations file, and not to hold anything but cards.
+  Recognizing the observations after a rename, and telling a card file from any other, are only
+  tested. A file that's put there during the check or the save itself may not be noticed.
 
 Checked on every run, before any card is given out. It's proved that these checks are made:
 - The grouping puts the layers in an order that fits every observation, so no circle gets through.

@@ -7,6 +7,7 @@ import ./comparison
 import ./groups { Contradiction }
 import ./old_programs { OldPrograms }
 import ./order { Order, Unreadable }
+import ./overwrite
 import ./sequence { is_contradictory }
 import ./site { Site }
 
@@ -31,6 +32,14 @@ claim before save_cards(_, out) {
         }
       }
     }
+  }
+}
+
+// **`--out` never replaces anything but cards.** That too is asked once the new ones are ready.
+claim before save_cards(_, out) {
+  if out is some(path) {
+    make_cards(_) returned _
+      and after make_cards(_) returned _ { overwrite.is_safe(path) returned true }
   }
 }
 
@@ -111,6 +120,14 @@ fn write(observations: cli.File, out: Path?) {
 
     if is_input {
       fail Failure(:bad_input, "--out would overwrite the observations")
+    }
+
+    is_safe = overwrite.is_safe(path) catch e {
+      fail Failure(:output_lost, "can't write the cards: {e}")
+    }
+
+    if not is_safe {
+      fail Failure(:bad_input, "--out would overwrite \"{path}\", which isn't a card file")
     }
   }
 

@@ -53,7 +53,9 @@ pub fn draw(seed: u32, other: [u8]?) -> List<u8> {
   var rng = random.new(seed)
   count = [0, 1, 3, 1000][rng.below(4)]
   var lines = List.filled_by(count, _ => copy cards[rng.below(cards.size)].bytes)
-  if other is some(line) { lines.insert([0, rng.below(count + 1), count][rng.below(3)], line) }
+  if other is some(line) {
+    lines.insert([0, rng.below(count + 1), count][rng.below(3)], line)
+  }
 
   var file = List<u8>()
   for at, line in lines {

@@ -33,6 +33,27 @@ ln site second_name
 expect_exit 2 "$PROGRAM" write site --out second_name
 printf '1 above 2\n3 same as 2\n' | diff - site
 
+# The old writer's cards are replaced, and other observations aren't.
+printf 'foss\303\251 above -\n' > other
+PYTHONUTF8=1 python3 -B "$project/legacy/card_writer.py" other > old_cards
+expect_exit 0 "$PROGRAM" write site --out old_cards
+diff cards old_cards
+expect_exit 2 "$PROGRAM" write site --out other
+expect_text err "\"other\", which isn't a card file"
+printf 'foss\303\251 above -\n' | diff - other
+
+# Devices and pipes are written to without being read, wherever the shell has sent them.
+expect_exit 0 "$PROGRAM" write site --out /dev/null
+mkfifo pipe
+exec 3<> pipe
+expect_exit 0 "$PROGRAM" write site --out pipe
+head -n 3 <&3 | diff cards -
+for stream in /dev/stdout /dev/stderr /dev/fd/1 /dev/fd/2; do
+  echo 'Trench 1' > log
+  "$PROGRAM" write site --out "$stream" >> log 2>&1
+  { echo 'Trench 1'; cat cards; } | diff - log
+done
+
 # Output that's lost is never a success.
 if [ -w /dev/full ]; then
   for command in write compare; do

@@ -1,0 +1,50 @@
+// Which files `--out` may replace.
+import io
+import streams
+
+const card_width = 80
+const max_line_bytes = card_width * 4 + 2  // A character takes up to four bytes, and CR LF two.
+
+// These are added to and never replaced, even if the shell has sent them to a file.
+const standard_streams: List<Text> = ["/dev/stdout", "/dev/stderr", "/dev/fd/1", "/dev/fd/2"]
+
+// Whether a field has one word, which starts in its first column and is padded with spaces.
+fn is_word(field: [Char], may_hold: fn(Char) -> Bool) -> Bool {
+  size = field.find(' ') else field.size
+  size > 0 and field[..size].all(may_hold) and field[size..].all(c => c == ' ')
+}
+
+// The old writer takes any word as a name, so this asks less than `site.Name` does, and counts
+// columns in characters.
+fn is_card(line: [u8]) -> Bool {
+  text = line.utf8() else return false
+  columns = (text.strip_suffix("\r\n") else text.trim_suffix("\n")).char_list()
+  columns.size == card_width
+    and not columns.has('\r')
+    and is_word(columns[..8], c => not c.is_space())
+    and is_word(columns[8..16], c => c is '0'..='9')
+}
+
+// It stops at the first line that isn't a card, since the file could be anything, of any size.
+fn holds_only_cards(file: io.File) -> Bool {
+  var lines = streams.LineReader.new_fail_fast(max_line_bytes)
+  loop {
+    has_line = file.next_line(edit lines) catch io.Error { reason: :too_large, .. } { return false }
+    if not has_line { return true }
+    if not is_card(lines.line_with_ending()) { return false }
+  }
+}
+
+// Whether writing to `path` would destroy nothing but cards.
+pub fn is_safe(path: Path) -> Bool {
+  // **Devices and pipes are never read.** Opening one could take what's meant for another reader.
+  claim before io.open(_) {
+    any io.stat(looked_at) returned found {
+      looked_at == path and found is some(stat) and stat.kind is :file
+    }
+  }
+
+  if standard_streams.has(path.display()) { return true }
+  stat = io.stat(path) else return true
+  stat.kind != :file or holds_only_cards(io.open(path))
+}
