@@ -75,6 +75,18 @@ test "bad input is refused, and the card file is left alone" with scenarios {
   })
 }
 
+test "a file with no layers is refused, and doesn't empty the card file" with scenarios {
+  (text, command) = (
+    each("", "# Trench 2\n\n", "\u{feff} \t\r\n# 1 above 2"),
+    each("write site.txt --out cards", "write site.txt", "compare site.txt"),
+  )
+  with_tool(() => {
+    write_file("site.txt", text)
+    expect run_command(command) == refusal(2, "the observations file names no layers")
+    expect read_file("cards") == last_weeks_cards
+  })
+}
+
 test "the observations aren't overwritten" with scenarios {
   with_tool(() => {
     expect run_command("write pair --out ./pair")
