@@ -21,6 +21,12 @@ claim before save_cards(cards, _) {
   }
 }
 
+// **No run empties the card file.**
+claim before save_cards(cards, _) { not cards.text.is_empty() }
+
+// Neither command goes on with a site that has no layers.
+claim before make_cards(site) { not site.names.is_empty() }
+
 // **`--out` never overwrites the observations,** even if they've been renamed. Making the cards can
 // take a while, so only an answer from after that counts.
 claim before save_cards(_, out) {
