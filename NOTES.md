@@ -1,7 +1,6 @@
 # Notes
 
 ## Open questions
-- An empty observations file empties the card file. Should it refuse a site with no layers?
 - Any word that fits is a layer. If `-` is written for "nothing", `1 above -` and `- above 2` put 1
   above 2. And `2.` or `02` isn't `2`, so a slip splits the sequence without a warning. Should a
   name have to begin and end with a letter or a digit, and should such near twins be refused?

@@ -49,7 +49,7 @@ The old programs also run by themselves:
 
 Each line of an observations file is `A above B`, `A below B`, `A same as B`, or a layer by itself.
 The upper layer is the later one. A word that begins with `#` starts a comment. A layer's name has
-one to eight of `A-Z a-z 0-9 . - _ /`.
+one to eight of `A-Z a-z 0-9 . - _ /`. Both commands refuse a file that names no layer.
 
 A card is a line of ten fields, each eight columns wide. Here 10 is above 11 to 14 and below 3, and
 its card 2 is a continuation. The heading isn't in the file.
@@ -85,6 +85,8 @@ Also proved:
 - A site is only refused as circular if no dating of its layers makes all its observations true.
   Each circle that's found is made of the site's own observations, and can't be dated either. That
   rests on a check, on every run, that its steps join up. Listing it by line is only tested.
+- A site with no layers gets no further than being read, and the cards that are saved are never
+  empty.
 - A run that's refused, or that compares, saves nothing. Once the cards are ready, and before they're
   saved, `--out` is checked not to be the observations file, and not to hold anything but cards.
   Recognizing the observations after a rename, and telling a card file from any other, are only

@@ -26,6 +26,7 @@ pub type CardFile {
 
 pub fn CardFile.of(site: Site) -> CardFile {
   claim if succeeds { result.site == site }
+  claim if succeeds and not site.names.is_empty() { not result.text.is_empty() }
 
   // **No circle gets through,** and nothing else is refused as one.
   claim if succeeds {
@@ -44,6 +45,7 @@ pub fn CardFile.of(site: Site) -> CardFile {
   layer_groups = groups.group_layers(site)
   deck = deck_for(site, layer_groups)
   text = deck.text(site.names)
+  prove site.names.is_empty() or deck.has_card_for(0)
 
   recovered = Order.recovered_from(text, site)
   implied = Order.implied_by(site)

@@ -85,7 +85,12 @@ fn read_observations(file: io.File) -> Text {
 }
 
 fn parse_site(text: Str) -> Site {
-  Site.parse(text) catch e { fail Failure(:bad_input, e.message()) }
+  site = Site.parse(text) catch e { fail Failure(:bad_input, e.message()) }
+  if site.names.is_empty() {
+    fail Failure(:bad_input, "the observations file names no layers")
+  }
+
+  site
 }
 
 fn make_cards(site: Site) -> CardFile {
