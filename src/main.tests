@@ -75,6 +75,22 @@ test "bad input is refused, and the card file is left alone" with scenarios {
   })
 }
 
+const name_rule =
+  "a name has at most 8 of A-Z a-z 0-9 . - _ /, and must begin and end with a letter or a digit"
+
+test "a dash for nothing, or a stray full stop, isn't taken for a layer" with scenarios {
+  (text, name) = each(("1 above -\n- above 2\n", "-"), ("1 above 2.\n", "2."))
+  with_tool(() => {
+    write_file("site.txt", text)
+    for command in ["write site.txt", "write site.txt --out cards", "compare site.txt"] {
+      expect run_command(command)
+        == refusal(2, "line 1: \"{name}\" can't go on a card: {name_rule}")
+    }
+
+    expect read_file("cards") == last_weeks_cards
+  })
+}
+
 test "a file with no layers is refused, and doesn't empty the card file" with scenarios {
   (text, command) = (
     each("", "# Trench 2\n\n", "\u{feff} \t\r\n# 1 above 2"),
