@@ -87,6 +87,20 @@ test "a name may hold just the characters that README.md lists" {
   }
 }
 
+test "wherever a name stands, it's read just if it begins and ends with a letter or a digit" {
+  ends = "ABCDEFGHIJKLMNOPQRSTUVWXYZabcdefghijklmnopqrstuvwxyz0123456789"
+  line = each("N", "N above x1", "x1 below N", "N same as x1", "x1 same as N # a pit")
+  for c in (ends + ".-_/").chars {
+    for name in ["{c}", "{c}{c}", "{c}.2", "2.{c}", "1234567{c}"] {
+      if ends.contains("{c}") {
+        expect Site.parse(line.replace("N", name)).names.has(name)
+      } else {
+        expect Site.parse(line.replace("N", name)) fails BadLine { line: 1, mistake: :bad_name(_) }
+      }
+    }
+  }
+}
+
 test "every observation of an untidy file is read, with its own line number" (seed: u32) {
   dig = Dig.draw(seed)
   var rng = random.stream(seed, 1), text = "", line = 0
