@@ -1,9 +1,7 @@
 # Notes
 
 ## Open questions
-- Any word that fits is a layer. If `-` is written for "nothing", `1 above -` and `- above 2` put 1
-  above 2. And `2.` or `02` isn't `2`, so a slip splits the sequence without a warning. Should a
-  name have to begin and end with a letter or a digit, and should such near twins be refused?
+- `02` isn't `2`, so a slip splits the sequence without a warning. Should such twins be refused?
 
 ## Rules that must always hold
 1. The old reader gets exactly the earlier-and-later pairs from my cards that my observations imply.

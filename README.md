@@ -49,7 +49,8 @@ The old programs also run by themselves:
 
 Each line of an observations file is `A above B`, `A below B`, `A same as B`, or a layer by itself.
 The upper layer is the later one. A word that begins with `#` starts a comment. A layer's name has
-one to eight of `A-Z a-z 0-9 . - _ /`. Both commands refuse a file that names no layer.
+one to eight of `A-Z a-z 0-9 . - _ /`, and begins and ends with a letter or a digit. Both commands
+refuse a file that names no layer.
 
 A card is a line of ten fields, each eight columns wide. Here 10 is above 11 to 14 and below 3, and
 its card 2 is a continuation. The heading isn't in the file.

@@ -13,7 +13,7 @@ pub data Dig { names: List<Text>, notes: List<Note> }
 pub fn Dig.draw(seed: u32) -> Dig {
   var rng = random.new(seed)
   count = 1 + rng.below([12, 64, 140, 140][rng.below(4)])
-  prefixes = ["-", "", "A", "Tr_1/", "pit.a"]
+  prefixes = ["0-", "", "A", "Tr_1/", "pit.a"]
   names = List.filled_by(count, i => "{prefixes[i * prefixes.size / count]}{i * 7}")
   Dig { names, notes: draw_notes(edit rng, count) }
 }

@@ -6,7 +6,12 @@ pub const max_name_size = 8  // This is the width of a slot on a card.
 const name_characters =
   ascii_set_where(c => c is 'a'..='z' | 'A'..='Z' | '0'..='9' | '.' | '-' | '_' | '/')
 
-pub type Name = Text where 1 <= it.size <= max_name_size, it.bytes.all(c => name_characters.has(c))
+const letters_and_digits = ascii_set_where(c => c is 'a'..='z' | 'A'..='Z' | '0'..='9')
+
+pub type Name = Text
+  where 1 <= it.size <= max_name_size,
+    it.bytes.all(c => name_characters.has(c)),
+    letters_and_digits.has(it[0]) and letters_and_digits.has(it[it.size - 1])
 
 // A position in its site's `names`.
 pub type Layer = Size
@@ -37,6 +42,7 @@ pub fn BadLine.message(self) -> Text {
       "line {@line}: expected A above B, A below B, A same as B, or a layer by itself"
     :bad_name(word) => {
       rule = "a name has at most {max_name_size} of A-Z a-z 0-9 . - _ /"
+        + ", and must begin and end with a letter or a digit"
       "line {@line}: \"{printf.replace_control_chars(word)}\" can't go on a card: {rule}"
     }
     :hidden_line => "line {@line}: the comment goes on past a line break that isn't LF or CR"

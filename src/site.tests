@@ -63,7 +63,7 @@ test "a name that can't go on a card is refused" {
   }
 }
 
-expect Site.parse("12345678\nT1/a-_.").names.size == 2
+expect Site.parse("12345678\nT1/-_.a").names.size == 2
 expect Site.parse("").names.is_empty()
 
 test "any text is either read or refused" (text: Text) {
