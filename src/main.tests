@@ -91,6 +91,39 @@ test "a dash for nothing, or a stray full stop, isn't taken for a layer" with sc
   })
 }
 
+test "a second spelling of a layer is refused, even before a circle" with scenarios {
+  text = "1 above 7\n007 above 9\n" + each("", "9 above 1\n", "9 above 9\n")
+  message = "line 2: \"007\" may be another spelling of \"7\", which first appears on line 1"
+  with_tool(() => {
+    write_file("site.txt", text)
+    for command in ["write site.txt", "write site.txt --out cards", "compare site.txt"] {
+      expect run_command(command) == refusal(2, message)
+    }
+
+    expect read_file("cards") == last_weeks_cards
+  })
+}
+
+test "names that only look alike keep their spellings" with scenarios {
+  with_tool(() => {
+    write_file(
+      "site.txt",
+      "T1/100 above 1.2\n1.2 above 1.20  # not 1.02\n1.20 above 007\n70 below 007\n0\n",
+    )
+
+    cards = [
+      "0       1",
+      "1.2     1       1.20                    T1/100",
+      "1.20    1       007                     1.2",
+      "007     1       70                      1.20",
+      "70      1                               007",
+      "T1/100  1       1.2",
+    ]
+    expect run_command("write site.txt")
+      == CommandResult { stdout: cards.map(card => "{card.pad_end(80)}\n").join("") }
+  })
+}
+
 test "a file with no layers is refused, and doesn't empty the card file" with scenarios {
   (text, command) = (
     each("", "# Trench 2\n\n", "\u{feff} \t\r\n# 1 above 2"),
