@@ -101,6 +101,91 @@ test "wherever a name stands, it's read just if it begins and ends with a letter
   }
 }
 
+// A name in capitals, with each run of digits written as its value. This calls none of the real
+// code.
+fn plain_spelling(name: Str) -> Text {
+  var plain = "", digits = ""
+  for c in "{name} ".upper_ascii().chars {
+    if c is '0'..='9' {
+      digits.push_char(c)
+    } else {
+      if digits.to_int() is some(value) { plain.add("{value}") }
+      digits.clear()
+      plain.push_char(c)
+    }
+  }
+
+  plain
+}
+
+// What's said of the first bad line, or none if the text is read.
+fn complaint(text: Str) -> Text? {
+  _ = Site.parse(text) catch e { return e.message() }
+  none
+}
+
+fn twin_message(line: Int, name: Str, first_line: Int, first: Str) -> Text {
+  "line {line}: \"{name}\" may be another spelling of \"{first}\""
+    + ", which first appears on line {first_line}"
+}
+
+test "twins differ only in capitals and leading zeros" {
+  for (first, name) in [("7", "007"), ("A1", "a01"), ("0", "00"), ("00000001", "1")] {
+    expect complaint("{first} same as {name}") == twin_message(1, name, 1, first)
+  }
+
+  for (first, name) in [("1.2", "1.20"), ("A", "A0"), ("101", "11"), ("1-2", "1_2")] {
+    expect complaint("{first} same as {name}") is none
+  }
+}
+
+test "of any two short names, the second is refused just if they're twins" {
+  ends = ["0", "1", "a", "A"]
+  middles = ["", "0", "1", "a", ".", "00", "01", ".0", "0."]
+  var names = ends.map(end => "{end}")
+  for start in ends {
+    for middle in middles { names += ends.map(end => "{start}{middle}{end}") }
+  }
+
+  for first in names {
+    for name in names {
+      if name != first and plain_spelling(name) == plain_spelling(first) {
+        expect complaint("{first}\n{name}") == twin_message(2, name, 1, first)
+      } else {
+        expect complaint("{first}\n{name}") is none
+      }
+    }
+  }
+}
+
+test "a file is refused at its first twin, unless another bad line comes first" (seed: u32) {
+  names = ["7", "07", "007", "70", "A1", "a01", "1.2", "1.02", "1.20", "0", "00", "x", "y", "z"]
+  var rng = random.new(seed), text = "", seen = List<(Text, Int)>(), expected: Text? = none
+  for line in 1..=rng.between(1, 12) {
+    if rng.chance(0.05) {
+      text.add("x over y\n")
+      expected = expected else BadLine { line, mistake: :not_an_observation }.message()
+      continue
+    }
+
+    named = List.filled_by(rng.below(3), _ => names[rng.below(names.size)])
+    text.add(named.join([" above ", " below ", " same as "][rng.below(3)]))
+    text.add(" # {names[rng.below(names.size)]}\n")
+    for name in named {
+      twin = seen.first_where(
+        ((other, _)) => other != name and plain_spelling(other) == plain_spelling(name)
+      )
+      if expected is none and twin is some((first, first_line)) {
+        expected = twin_message(line, name, first_line, first)
+      }
+
+      seen.push((name, line))
+    }
+  }
+
+  expect complaint(text) == expected
+}
+
 test "every observation of an untidy file is read, with its own line number" (seed: u32) {
   dig = Dig.draw(seed)
   var rng = random.stream(seed, 1), text = "", line = 0
