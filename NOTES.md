@@ -1,7 +1,7 @@
 # Notes
 
 ## Open questions
-- `02` isn't `2`, so a slip splits the sequence without a warning. Should such twins be refused?
+None.
 
 ## Rules that must always hold
 1. The old reader gets exactly the earlier-and-later pairs from my cards that my observations imply.
@@ -14,12 +14,13 @@
 6. A refused run leaves my card file as it was, no run leaves it half written, and `--out` never
    overwrites my observations.
 7. `--out` never replaces a file that holds anything but cards.
+8. No card file that I'm given has two spellings of one name in it.
 
 ## Other rules
 - A card has 80 columns, with three slots for above, three for below and two for same as. Its above
   slots hold the layers that its layer is above.
 - The old reader pools all the cards of one layer. Continuation cards depend on that.
-- Names are compared exactly, so `7` and `007`, or `a1` and `A1`, are different layers.
+- A run of zeros is the number 0, so `A0` and `A00` are twins, but `A0` and `A` aren't.
 - Layers are filed by name, with numbers in order of value: 9, 10, A9, A10.
 - The observations file is UTF-8, with lines that end in LF, CR LF or CR. Only its first bad line is
   reported.

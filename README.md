@@ -52,6 +52,12 @@ The upper layer is the later one. A word that begins with `#` starts a comment. 
 one to eight of `A-Z a-z 0-9 . - _ /`, and begins and ends with a letter or a digit. Both commands
 refuse a file that names no layer.
 
+Two names are twins if they match once capitals are ignored and the leading zeros of each run of
+digits are dropped, as `7` and `007` do, or `A1` and `a01`, but not `1.2` and `1.20`. They could be
+one layer or two, so the line where the second spelling first appears is refused. Comments don't
+count, and a site that always writes `007` keeps that spelling on its cards. No other misspelling is
+noticed: `1O` for `10`, or `T1-5` for `T1/5`, makes a new layer without a warning.
+
 A card is a line of ten fields, each eight columns wide. Here 10 is above 11 to 14 and below 3, and
 its card 2 is a continuation. The heading isn't in the file.
 
@@ -78,7 +84,7 @@ Proved, of any cards that are given out:
 - Every layer has a card. A continuation card is never empty, and only holds links that had no slot
   on the card before it.
 - The text has an 80-column line for each card, with every slot in its own columns. No two layers
-  have the same name.
+  have the same name, or names that are twins. Telling which names are twins is only tested.
 
 Also proved:
 - The pairs that the old reader's answer is checked against, and that `compare` starts from, are

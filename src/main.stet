@@ -9,7 +9,7 @@ import ./old_programs { OldPrograms }
 import ./order { Order, Unreadable }
 import ./overwrite
 import ./sequence { is_contradictory }
-import ./site { Site }
+import ./site { Site, has_no_twins }
 
 // Only cards that the old reader has read back are ever saved.
 claim never uses files except [files.read, save_cards]
@@ -20,6 +20,9 @@ claim before save_cards(cards, _) {
     any Site.parse(parsed) returned site { parsed == text and cards.site == site }
   }
 }
+
+// **No card file has two spellings of one name in it.**
+claim before save_cards(cards, _) { has_no_twins(cards.site.names) }
 
 // **No run empties the card file.**
 claim before save_cards(cards, _) { not cards.text.is_empty() }

@@ -33,7 +33,10 @@ pub fn Observation.upper_and_lower(self) -> (Layer, Layer) {
 pub data Site { names: List<Name>, observations: List<Observation> }
   where observations.all(each => each.subject < names.size and each.other < names.size)
 
-pub type Mistake = not_an_observation | bad_name(Text) | hidden_line
+// A name, and the line where it first appears.
+pub data Spelling { name: Name, line: Int }
+
+pub type Mistake = not_an_observation | bad_name(Text) | hidden_line | twin(Name, Spelling)
 pub data BadLine { line: Int, mistake: Mistake }
 
 pub fn BadLine.message(self) -> Text {
@@ -46,6 +49,8 @@ pub fn BadLine.message(self) -> Text {
       "line {@line}: \"{printf.replace_control_chars(word)}\" can't go on a card: {rule}"
     }
     :hidden_line => "line {@line}: the comment goes on past a line break that isn't LF or CR"
+    :twin(name, first) => "line {@line}: \"{name}\" may be another spelling of \"{first.name}\""
+      + ", which first appears on line {first.line}"
   }
 }
 
@@ -99,24 +104,46 @@ fn filing_key(name: Name) -> Text {
   key
 }
 
+// The name without its capitals and leading zeros, which is the same for twins. A run of digits
+// keeps its last one, so A0 isn't a twin of A.
+fn twin_key(name: Name) -> Text {
+  var key = "", is_in_number = false
+  for at, c in name.bytes {
+    is_before_digit = name.get(at + 1) is some(next) and next.is_digit()
+    if c == '0' and is_before_digit and not is_in_number { continue }
+    is_in_number = c.is_digit()
+    key.push_char(Char(c.lower_ascii()))
+  }
+
+  key
+}
+
+pub spec fn has_no_twins(names: [Name]) -> Bool {
+  every j, name in names {
+    every i in 0..j { twin_key(names[i]) != twin_key(name) }
+  }
+}
+
 pub spec fn are_all_different(names: [Name]) -> Bool {
   every j, name in names {
     every i in 0..j { names[i] != name }
   }
 }
 
-fn names_in_filing_order(entries: [(Int, Entry)]) -> List<Name> {
-  claim are_all_different(result)
+// The names that have appeared so far.
+type Spellings { by_key: Map<Text, Spelling> = Map() }
+  claim every key, spelling in @by_key { key == twin_key(spelling.name) }
 
-  var names = Set<Name>()
-  for (_, entry) in entries {
-    match entry {
-      :layer(name) => names.extend([name])
-      :observation(subject, _, other) => names.extend([subject, other])
-    }
-  }
+fn Spellings.add(edit self, line: Int, name: Name) {
+  first = @by_key.get_or_insert(twin_key(name), Spelling { name, line })
+  if first.name != name { fail BadLine { line, mistake: :twin(name, first) } }
+}
 
-  names.keys().map(name => (filing_key(name), name)).sorted().map(((_, name)) => name)
+fn Spellings.in_filing_order(self) -> List<Name> {
+  claim are_all_different(result), has_no_twins(result)
+
+  names = @by_key.values().map(spelling => spelling.name)
+  names.map(name => (filing_key(name), name)).sorted().map(((_, name)) => name)
 }
 
 pub fn layers_by_name(names: [Name]) -> Map<Text, Layer> {
@@ -126,17 +153,29 @@ pub fn layers_by_name(names: [Name]) -> Map<Text, Layer> {
 }
 
 pub fn Site.parse(text: Str) -> Site {
-  // A name on a card stands for just one layer.
-  claim if succeeds { are_all_different(result.names) }
-
-  var entries = List<(Int, Entry)>()
-
-  // A lone CR ends a line too, or a comment would hide the observations after it.
-  for index, line in text.replace("\r\n", "\n").replace("\r", "\n").lines() {
-    if parse_entry(index + 1, line) is some(entry) { entries.push((index + 1, entry)) }
+  // A name on a card stands for just one layer, and is only spelled one way.
+  claim if succeeds {
+    are_all_different(result.names) and has_no_twins(result.names)
   }
 
-  names = names_in_filing_order(entries)
+  var entries = List<(Int, Entry)>(), spellings = Spellings {}
+
+  // A lone CR ends a line too, or a comment would hide the observations after it.
+  for index, line_text in text.replace("\r\n", "\n").replace("\r", "\n").lines() {
+    line = index + 1
+    entry = parse_entry(line, line_text) else continue
+    match entry {
+      :layer(name) => spellings.add(line, name)
+      :observation(subject, _, other) => {
+        spellings.add(line, subject)
+        spellings.add(line, other)
+      }
+    }
+
+    entries.push((line, entry))
+  }
+
+  names = spellings.in_filing_order()
   layers = layers_by_name(names)
   var observations = List<Observation>()
   for (line, entry) in entries {

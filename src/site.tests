@@ -45,9 +45,9 @@ test "a line break that hides nothing may be in a comment" {
   expect quoted("1 above 2 # a pit{end} # its fill{end} ") == ["line 1: 1 above 2"]
 }
 
-test "numbers are filed by value, and different spellings are different layers" {
-  expect Site.parse("a9\nA10\n10\nA9\n9\n09\n9b").names
-    == ["09", "9", "9b", "10", "A9", "A10", "a9"]
+test "numbers are filed by value, and capitals before small letters" {
+  expect Site.parse("a8\nA10\n10\nA9\n9\n08\n011\n9b").names
+    == ["08", "9", "9b", "10", "011", "A9", "A10", "a8"]
 }
 
 test "a line that isn't an observation is refused" {
