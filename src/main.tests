@@ -91,6 +91,14 @@ test "a dash for nothing, or a stray full stop, isn't taken for a layer" with sc
   })
 }
 
+test "a byte-order mark from joining two files is pointed out" with scenarios {
+  with_tool(() => {
+    write_file("joined", "\u{feff}1 above 2\r\n\u{feff}2 above 3\r\n")
+    expect run_command("write joined")
+      == refusal(2, "line 2: \"\u{feff}2\" has U+FEFF in it, and can't go on a card: {name_rule}")
+  })
+}
+
 test "a second spelling of a layer is refused, even before a circle" with scenarios {
   text = "1 above 7\n007 above 9\n" + each("", "9 above 1\n", "9 above 9\n")
   message = "line 2: \"007\" may be another spelling of \"7\", which first appears on line 1"
