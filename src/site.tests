@@ -186,6 +186,20 @@ test "a file is refused at its first twin, unless another bad line comes first" 
   expect complaint(text) == expected
 }
 
+test "a bad name's message has the code of its first character outside ASCII" (drawn: Char) {
+  c = if Int(drawn) < 128 { each('\u{80}', '\u{a0}', '\u{200b}', '🏺') } else { drawn }
+  for name in ["{c}", "{c}2", "2{c}", "1{c}2é", "-\x1b{c}", "123456789{c}\u{feff}"] {
+    message = complaint("1 above {name}") else panic("the name was accepted")
+    code = message.cut_text(" U+").1?.cut(' ').0 else panic("there's no code")
+    expect code.parse_digits(16) == Int(c) and code == code.upper_ascii()
+    expect code.size == 4 or (code.size > 4 and not code.starts_with("0"))
+  }
+}
+
+test "a bad name that's all ASCII gets no code" {
+  expect complaint(each("-", "1,2", "1\x7f")) is some(message) and not message.contains("U+")
+}
+
 test "every observation of an untidy file is read, with its own line number" (seed: u32) {
   dig = Dig.draw(seed)
   var rng = random.stream(seed, 1), text = "", line = 0
