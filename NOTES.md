@@ -1,7 +1,10 @@
 # Notes
 
 ## Open questions
-None.
+- A character's code is only given for a bad name. If the second of two joined Windows files begins
+  with a comment of several words, its byte-order mark makes that line "expected A above B…", with
+  nothing wrong to see. So does a no-break space beside `above`. Should that message give the code
+  too?
 
 ## Rules that must always hold
 1. The old reader gets exactly the earlier-and-later pairs from my cards that my observations imply.
@@ -24,6 +27,7 @@ None.
 - Layers are filed by name, with numbers in order of value: 9, 10, A9, A10.
 - The observations file is UTF-8, with lines that end in LF, CR LF or CR. Only its first bad line is
   reported.
+- If a bad name has characters outside ASCII, the message gives the first one's code, as `U+FEFF`.
 - A comment is refused if it has any other line break (vertical tab, form feed, NEL, U+2028 or
   U+2029) with more text after it, unless that text begins with `#` too.
 - A layer that's above itself, or above one that it's the same as, is a circle.

@@ -46,7 +46,14 @@ pub fn BadLine.message(self) -> Text {
     :bad_name(word) => {
       rule = "a name has at most {max_name_size} of A-Z a-z 0-9 . - _ /"
         + ", and must begin and end with a letter or a digit"
-      "line {@line}: \"{printf.replace_control_chars(word)}\" can't go on a card: {rule}"
+
+      // A character outside ASCII may be invisible, or look just like a letter.
+      cause = match word.chars.first_where(c => Int(c) > 127) {
+        some(c) => "has U+{Int(c).hex(4).upper_ascii()} in it, and "
+        none => ""
+      }
+
+      "line {@line}: \"{printf.replace_control_chars(word)}\" {cause}can't go on a card: {rule}"
     }
     :hidden_line => "line {@line}: the comment goes on past a line break that isn't LF or CR"
     :twin(name, first) => "line {@line}: \"{name}\" may be another spelling of \"{first.name}\""
