@@ -72,3 +72,28 @@ ring = [f"{n} above {(n + 1) % LAYERS}" for n in range(LAYERS)]
 assert run("write", ring, exit_code=1).stderr.count("  line ") == LAYERS
 knots = [f"{n} above {n ^ 1}" for n in range(LAYERS)]
 assert run("write", knots, exit_code=1).stderr.count("Circle ") == LAYERS // 2
+
+# The second spelling of the first name comes after all the others.
+refusal = run("write", chain + ["00"], exit_code=2).stderr
+assert f'line {len(chain) + 1}: "00"' in refusal and refusal.endswith(" line 1\n"), refusal
+
+
+def save_over_old_file():
+    with open("site", "w") as file:
+        file.write("1 above 2")
+    return subprocess.run([os.environ["PROGRAM"], "write", "site", "--out", "old"]).returncode
+
+
+# A large card file is replaced, but not if there's a note at its very end.
+for note, exit_code in [("", 0), ("1 above 2\n", 2)]:
+    old_text = "".join(f"{n:<8}{1:<72}\n" for n in range(10 * LAYERS)) + note
+    with open("old", "w") as file:
+        file.write(old_text)
+    assert save_over_old_file() == exit_code
+    assert os.path.getsize("old") == (len(old_text) if note else 2 * 81)
+
+# A file that's too large for memory is refused without being read whole. It takes no disk space.
+os.truncate("old", 0)
+os.truncate("old", 2**37)
+assert save_over_old_file() == 2 and os.path.getsize("old") == 2**37
+os.remove("old")
