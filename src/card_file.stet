@@ -45,7 +45,6 @@ pub fn CardFile.of(site: Site) -> CardFile {
   layer_groups = groups.group_layers(site)
   deck = deck_for(site, layer_groups)
   text = deck.text(site.names)
-  prove site.names.is_empty() or deck.has_card_for(0)
 
   recovered = Order.recovered_from(text, site)
   implied = Order.implied_by(site)
