@@ -95,9 +95,10 @@ Also proved:
 - A site with no layers gets no further than being read, and the cards that are saved are never
   empty.
 - A run that's refused, or that compares, saves nothing. Once the cards are ready, and before they're
-  saved, `--out` is checked not to be the observations file, and not to hold anything but cards.
-  Recognizing the observations after a rename, and telling a card file from any other, are only
-  tested. A file that's put there during the check or the save itself may not be noticed.
+  saved, `--out` is checked not to be the observations file, and not to be an ordinary file that
+  holds anything but cards. Recognizing the observations after a rename, and telling a card file, a
+  device or a pipe from any other file, are only tested. A file that's put there during the check or
+  the save itself may not be noticed.
 
 Checked on every run, before any card is given out. It's proved that these checks are made:
 - The grouping puts the layers in an order that fits every observation, so no circle gets through.
