@@ -1,10 +1,7 @@
 # Notes
 
 ## Open questions
-- A character's code is only given for a bad name. If the second of two joined Windows files begins
-  with a comment of several words, its byte-order mark makes that line "expected A above B…", with
-  nothing wrong to see. So does a no-break space beside `above`. Should that message give the code
-  too?
+None.
 
 ## Rules that must always hold
 1. The old reader gets exactly the earlier-and-later pairs from my cards that my observations imply.
@@ -18,6 +15,9 @@
    overwrites my observations.
 7. `--out` never replaces a file that holds anything but cards.
 8. No card file that I'm given has two spellings of one name in it.
+9. No dating that fits my observations and evidence falls outside the years that I'm given, and each
+   of those years is reached by one that fits.
+10. I'm told that the dates clash exactly when no dating fits.
 
 ## Other rules
 - A card has 80 columns, with three slots for above, three for below and two for same as. Its above
@@ -28,6 +28,9 @@
 - The observations file is UTF-8, with lines that end in LF, CR LF or CR. Only its first bad line is
   reported.
 - If a bad name has characters outside ASCII, the message gives the first one's code, as `U+FEFF`.
+  So does the message for a layer in the evidence that the observations don't name.
+- In either file, if a line fits no form and has a character outside ASCII before any comment, the
+  message gives the first one's code, whatever else is wrong with the line.
 - A comment is refused if it has any other line break (vertical tab, form feed, NEL, U+2028 or
   U+2029) with more text after it, unless that text begins with `#` too.
 - A layer that's above itself, or above one that it's the same as, is a circle.
@@ -46,3 +49,12 @@
 - An ordinary file that can't be read isn't replaced, even if it's empty.
 - `--out` adds to /dev/stdout, /dev/stderr, /dev/fd/1 and /dev/fd/2 even if the shell has sent them
   to a file. Under any other name, that file is checked like the rest.
+- `date` doesn't open the evidence until the observations have passed.
+- Finds' names are compared exactly, so `SF1` and `sf01` are two finds. A find may have a layer's
+  name, and `#` inside its name starts no comment.
+- The dates give a find's name just as it was written. Messages replace its control characters.
+- The words of the evidence's forms are in small letters, and `BC` in capitals. `BC` belongs to one
+  year, so `100 to 50 BC` runs backwards. A line with a bad year fits no form.
+- Of several mistakes on an evidence line that fits a form, an unknown layer is reported first.
+- A find's least age doesn't count a year 0, and has no commas.
+- A clash quotes each line with single spaces and without its comment.
