@@ -1,5 +1,6 @@
 // A site's layers, and what was observed about them, as read from an observations file.
 import printf
+import ./lines
 
 pub const max_name_size = 8  // This is the width of a slot on a card.
 
@@ -63,29 +64,14 @@ pub fn BadLine.message(self) -> Text {
 
 type Entry = layer(Name) | observation(Name, Relation, Name)
 
-// Editors may show Unicode's other line breaks as the end of a line, but the old writer doesn't
-// stop at them. So there's no telling whether what follows one was meant as part of the comment.
-fn hides_a_line(comment: Str) -> Bool {
-  var is_in_comment = true
-  for c in comment.chars {
-    match c {
-      '\x0b' | '\x0c' | '\u{85}' | '\u{2028}' | '\u{2029}' => is_in_comment = false
-      '#' => is_in_comment = true
-      else => if not is_in_comment and not c.is_space() { return true }
-    }
-  }
-
-  false
-}
-
 // Returns none for a line that's blank or only a comment.
 fn parse_entry(line: Int, text: Str) -> Entry? {
-  if text.cut('#') is (_, some(comment)) and hides_a_line(comment) {
+  if text.cut('#') is (_, some(comment)) and lines.hides_a_line(comment) {
     fail BadLine { line, mistake: :hidden_line }
   }
 
-  var words = text.words().list()
-  if words.find_where(word => word.starts_with("#")) is some(comment) { words.truncate(comment) }
+  (content, _) = lines.cut_comment(text)
+  words = content.words().list()
   if words.is_empty() { return none }
   if words.size == 1 { return :layer(parse_name(line, words[0])) }
 
@@ -166,9 +152,7 @@ pub fn Site.parse(text: Str) -> Site {
   }
 
   var entries = List<(Int, Entry)>(), spellings = Spellings {}
-
-  // A lone CR ends a line too, or a comment would hide the observations after it.
-  for index, line_text in text.replace("\r\n", "\n").replace("\r", "\n").lines() {
+  for index, line_text in lines.with_plain_ends(text).lines() {
     line = index + 1
     entry = parse_entry(line, line_text) else continue
     match entry {

@@ -1,0 +1,30 @@
+// The line ends, spacing and comments of the files that the registrar writes.
+
+const spaces = ascii_set(" \t\x0c")  // These are what `words` splits a line at.
+
+// A lone CR ends a line too, or a comment would hide the lines after it.
+pub fn with_plain_ends(text: Str) -> Text { text.replace("\r\n", "\n").replace("\r", "\n") }
+
+// Splits a line before its first word that begins with #.
+pub fn cut_comment(line: Str) -> (Str, Str) {
+  for at, c in line.bytes {
+    if c == '#' and (at == 0 or spaces.has(line[at - 1])) { return (line[..at], line[at..]) }
+  }
+
+  (line, "")
+}
+
+// Editors may show Unicode's other line breaks as the end of a line, but the old writer doesn't
+// stop at them. So there's no telling whether what follows one was meant as part of the comment.
+pub fn hides_a_line(comment: Str) -> Bool {
+  var is_in_comment = true
+  for c in comment.chars {
+    match c {
+      '\x0b' | '\x0c' | '\u{85}' | '\u{2028}' | '\u{2029}' => is_in_comment = false
+      '#' => is_in_comment = true
+      else => if not is_in_comment and not c.is_space() { return true }
+    }
+  }
+
+  false
+}
