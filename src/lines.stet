@@ -28,3 +28,9 @@ pub fn hides_a_line(comment: Str) -> Bool {
 
   false
 }
+
+// The code of the first character outside ASCII, which may be invisible or look just like a letter.
+pub fn odd_code(text: Str) -> Text? {
+  c = try text.chars.first_where(each => Int(each) > 127)
+  "U+{Int(c).hex(4).upper_ascii()}"
+}

@@ -99,6 +99,16 @@ test "a byte-order mark from joining two files is pointed out" with scenarios {
   })
 }
 
+test "a byte-order mark is pointed out before a comment too" with scenarios {
+  message = "line 2: expected A above B, A below B, A same as B, or a layer by itself."
+    + " The line has U+FEFF in it"
+  with_tool(() => {
+    write_file("site.txt", "1 above 2\n\u{feff}# Trench 2\n")
+    expect run_command("write site.txt") == refusal(2, message)
+    expect run_command("compare site.txt") == refusal(2, message)
+  })
+}
+
 test "a second spelling of a layer is refused, even before a circle" with scenarios {
   text = "1 above 7\n007 above 9\n" + each("", "9 above 1\n", "9 above 9\n")
   message = "line 2: \"007\" may be another spelling of \"7\", which first appears on line 1"

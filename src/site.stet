@@ -37,20 +37,26 @@ pub data Site { names: List<Name>, observations: List<Observation> }
 // A name, and the line where it first appears.
 pub data Spelling { name: Name, line: Int }
 
-pub type Mistake = not_an_observation | bad_name(Text) | hidden_line | twin(Name, Spelling)
+pub type Mistake =
+  | not_an_observation
+  | odd_character(code: Text)  // The line isn't an observation, and this may be why.
+  | bad_name(Text)
+  | hidden_line
+  | twin(Name, Spelling)
+
 pub data BadLine { line: Int, mistake: Mistake }
 
 pub fn BadLine.message(self) -> Text {
+  expected = "expected A above B, A below B, A same as B, or a layer by itself"
   match @mistake {
-    :not_an_observation =>
-      "line {@line}: expected A above B, A below B, A same as B, or a layer by itself"
+    :not_an_observation => "line {@line}: {expected}"
+    :odd_character(code) => "line {@line}: {expected}. The line has {code} in it"
     :bad_name(word) => {
       rule = "a name has at most {max_name_size} of A-Z a-z 0-9 . - _ /"
         + ", and must begin and end with a letter or a digit"
 
-      // A character outside ASCII may be invisible, or look just like a letter.
-      cause = match word.chars.first_where(c => Int(c) > 127) {
-        some(c) => "has U+{Int(c).hex(4).upper_ascii()} in it, and "
+      cause = match lines.odd_code(word) {
+        some(code) => "has {code} in it, and "
         none => ""
       }
 
@@ -64,22 +70,31 @@ pub fn BadLine.message(self) -> Text {
 
 type Entry = layer(Name) | observation(Name, Relation, Name)
 
+// The relation that stands between the first word and the last.
+fn relation_in(words: [Str]) -> Relation? {
+  if words.size < 2 { return none }
+  between = words[1..words.size - 1].join(" ")
+  Relation.all.first_where(each => each.words == between)
+}
+
 // Returns none for a line that's blank or only a comment.
 fn parse_entry(line: Int, text: Str) -> Entry? {
+  (content, _) = lines.cut_comment(text)
+  words = content.words().list()
+  found = relation_in(words)
+  if words.size > 1 and found is none and lines.odd_code(content) is some(code) {
+    fail BadLine { line, mistake: :odd_character(code) }
+  }
+
   if text.cut('#') is (_, some(comment)) and lines.hides_a_line(comment) {
     fail BadLine { line, mistake: :hidden_line }
   }
 
-  (content, _) = lines.cut_comment(text)
-  words = content.words().list()
   if words.is_empty() { return none }
   if words.size == 1 { return :layer(parse_name(line, words[0])) }
 
-  last = words.size - 1
-  between = words[1..last].join(" ")
-  relation = Relation.all.first_where(each => each.words == between)
-    else fail BadLine { line, mistake: :not_an_observation }
-  :observation(parse_name(line, words[0]), relation, parse_name(line, words[last]))
+  relation = found else fail BadLine { line, mistake: :not_an_observation }
+  :observation(parse_name(line, words[0]), relation, parse_name(line, words[words.size - 1]))
 }
 
 fn parse_name(line: Int, word: Str) -> Name {

@@ -200,6 +200,21 @@ test "a bad name that's all ASCII gets no code" {
   expect complaint(each("-", "1,2", "1\x7f")) is some(message) and not message.contains("U+")
 }
 
+const no_form = "line 2: expected A above B, A below B, A same as B, or a layer by itself"
+
+test "a line that fits no form gets the code of its first character outside ASCII" {
+  (line, code) = each(
+    ("\u{feff}# Trench 2", "U+FEFF"),
+    ("1\u{a0}above 2é", "U+00A0"),
+    ("1 above 2 🏺 # é", "U+1F3FA"),
+    ("1#é 2", "U+00E9"),
+    ("1 abové 2 # a pit\u{85}2 above 3", "U+00E9"),
+  )
+  expect complaint("1\n{line}") == "{no_form}. The line has {code} in it"
+}
+
+expect complaint("1\n1 over 2 # fossé") == no_form
+
 test "every observation of an untidy file is read, with its own line number" (seed: u32) {
   dig = Dig.draw(seed)
   var rng = random.stream(seed, 1), text = "", line = 0
