@@ -114,7 +114,7 @@ fn filing_key(name: Name) -> Text {
 
 // The name without its capitals and leading zeros, which is the same for twins. A run of digits
 // keeps its last one, so A0 isn't a twin of A.
-fn twin_key(name: Name) -> Text {
+fn twin_key(name: Str) -> Text {
   var key = "", is_in_number = false
   for at, c in name.bytes {
     is_before_digit = name.get(at + 1) is some(next) and next.is_digit()
@@ -196,6 +196,12 @@ pub fn Site.parse(text: Str) -> Site {
   }
 
   Site { names, observations }
+}
+
+// The site's own spelling of a name.
+pub fn Site.twin_of(self, word: Str) -> Name? {
+  key = twin_key(word)
+  @names.first_where(name => twin_key(name) == key)
 }
 
 // An observation as it was written.

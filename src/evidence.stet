@@ -1,0 +1,101 @@
+// A site's finds, and what else is known of its layers' years, as read from an evidence file.
+import printf
+import ./lines
+import ./site { Layer, Name, Site, layers_by_name }
+import ./years { Year }
+
+pub data Span { first: Year, last: Year } where first <= last
+pub data Find { name: Text, made: Span? }
+pub type Fact = find(Find) | not_before(Year) | not_after(Year)
+
+// One line of the evidence. `text` has its words, for quoting.
+pub data Clue { line: Int, text: Text, layer: Layer, fact: Fact }
+
+pub type Mistake =
+  | no_form
+  | unknown_layer(Text, twin: Name?)
+  | backwards
+  | name_used(Text, first_line: Int)
+  | hidden_line
+
+pub data BadClue { line: Int, text: Text, mistake: Mistake }
+
+pub fn BadClue.message(self) -> Text {
+  reason = match @mistake {
+    :no_form => "expected find NAME in LAYER [made YEAR [to YEAR]], LAYER not before YEAR"
+      + ", or LAYER not after YEAR. A year is one to six digits, the first not 0"
+      + ", and then BC if it's BC{code_note("line", @text)}"
+    :unknown_layer(word, some(twin)) =>
+      "the observations have no layer \"{word}\". It may be another spelling of \"{twin}\""
+    :unknown_layer(word, none) =>
+      "the observations have no layer \"{word}\"{code_note("name", word)}"
+    :backwards => "the range of years runs backwards"
+    :name_used(name, first_line) => "there's already a find \"{name}\", on line {first_line}"
+    :hidden_line => "the comment goes on past a line break that isn't LF or CR"
+  }
+
+  "line {@line}: {printf.replace_control_chars(reason)}"
+}
+
+fn code_note(noun: Str, text: Str) -> Text {
+  code = lines.odd_code(text) else return ""
+  ". The {noun} has {code} in it"
+}
+
+fn parse_year(words: [Str]) -> Year { years.parse(words) else fail Mistake.no_form }
+
+// Reads the words after a find's layer, and returns its first and last years if it has any.
+fn parse_made(words: [Str]) -> (Year, Year)? {
+  if words.is_empty() { return none }
+  if words[0] != "made" { fail Mistake.no_form }
+  range = words[1..]
+  to = range.find("to") else return (parse_year(range), parse_year(range))
+  (parse_year(range[..to]), parse_year(range[to + 1..]))
+}
+
+fn parse_fact(words: [Str], layer_named: fn(Str) -> Layer fails Mistake) -> (Fact, Layer) {
+  match words {
+    [layer, "not", "before", ..] => (:not_before(parse_year(words[3..])), layer_named(layer))
+    [layer, "not", "after", ..] => (:not_after(parse_year(words[3..])), layer_named(layer))
+    ["find", name, "in", layer_name, ..] => {
+      range = parse_made(words[4..])
+      layer = layer_named(layer_name)
+      (first, last) = range else return (:find(Find { name, made: none }), layer)
+      if first > last { fail Mistake.backwards }
+      (:find(Find { name, made: Span { first, last } }), layer)
+    }
+    else => fail Mistake.no_form
+  }
+}
+
+// Returns the clues in the file's order.
+pub fn parse(file: Str, site: Site) -> List<Clue> {
+  layers = layers_by_name(site.names)
+  var clues = List<Clue>(), first_lines = Map<Text, Int>()
+  for index, whole_line in lines.with_plain_ends(file).lines() {
+    line = index + 1
+    (content, comment) = lines.cut_comment(whole_line)
+    words = content.words().list()
+    text = words.join(" ")
+    if not words.is_empty() {
+      (fact, layer) = parse_fact(words, word => {
+        layers.get(word) else fail Mistake.unknown_layer(word, site.twin_of(word))
+      }) catch mistake {
+        fail BadClue { line, text, mistake }
+      }
+
+      if fact is :find(find) {
+        first_line = first_lines.get_or_insert(find.name, line)
+        if first_line != line {
+          fail BadClue { line, text, mistake: :name_used(find.name, first_line) }
+        }
+      }
+
+      clues.push(Clue { line, text, layer, fact })
+    }
+
+    if lines.hides_a_line(comment) { fail BadClue { line, text, mistake: :hidden_line } }
+  }
+
+  clues
+}

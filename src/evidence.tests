@@ -1,0 +1,114 @@
+fn read(text: Str) -> List<Clue> { parse(text, Site.parse("1 above 007\nA1\nfind\nnot")) }
+
+// What's said of the first bad line, or nothing if the text is read.
+fn complaint(text: Str) -> Text {
+  _ = read(text) catch e {
+    return match e {
+      BadClue(bad) => bad.message()
+      else => panic("the site is good")
+    }
+  }
+
+  ""
+}
+
+fn find(name: Str, first: Year, last: Year) -> Fact {
+  :find(Find { name, made: Span { first, last } })
+}
+
+test "each kind of line is read" {
+  (text, layer, fact) = each(
+    ("find SF1 in 007 made 330 to 335", 1, find("SF1", 330, 335)),
+    ("find SF1 in 1 made 330 to 330", 0, find("SF1", 330, 330)),
+    ("find SF2 in 1 made 55 BC", 0, find("SF2", -54, -54)),
+    ("find SF2 in 1 made 2 BC to 1 BC", 0, find("SF2", -1, 0)),
+    ("find SF2 in 1 made 1 BC to 1", 0, find("SF2", 0, 1)),
+    ("find SF3 in A1", 2, Fact.find(Find { name: "SF3", made: none })),
+    ("A1 not before 300", 2, Fact.not_before(300)),
+    ("007 not after 410 BC", 1, Fact.not_after(-409)),
+    ("find not before 5", 3, Fact.not_before(5)),
+    ("find not in not made 5", 4, find("not", 5, 5)),
+  )
+  expect read(text) == [Clue { line: 1, text, layer, fact }]
+}
+
+test "line ends, spacing and comments are those of the observations" {
+  end = each("\n", "\r\n", "\r")
+  expect read("\u{feff}# Coins{end} \t{end}\t1  not\tafter\x0c5 # é{end}")
+    == [Clue { line: 3, text: "1 not after 5", layer: 0, fact: :not_after(5) }]
+}
+
+expect read(each("", "\u{feff}", "# Coins\n")).is_empty()
+
+test "a line after a Unicode line break isn't lost in the comment before it" {
+  line = each("", "find a in 1 ") + "# Coins{each("\x0b", "\x0c", "\u{2028}")}1 not after 5"
+  expect complaint(line) == "line 1: the comment goes on past a line break that isn't LF or CR"
+}
+
+test "a find's name is any word" {
+  name = each("2026.14.103", "-", "fibule-é", "SF#1", "in", "made", "to", "BC", "1")
+  expect read("find {name}\x0cin 1 made 5")[0].fact == find(name, 5, 5)
+}
+
+const no_form = "line 2: expected find NAME in LAYER [made YEAR [to YEAR]], LAYER not before YEAR"
+  + ", or LAYER not after YEAR. A year is one to six digits, the first not 0"
+  + ", and then BC if it's BC"
+
+test "any other line is refused" {
+  limits = ["1", "1 above 007", "1 not", "1 not after", "1 not in 5", "1 Not after 5"]
+  bad_years = ["1 not after 0", "1 not before 5 to 6", "1 not before 05 # é", "9 not after 5 AD"]
+  finds = ["find", "find a in", "find in 1", "find a b in 1", "find #1 in 1", "find a in 1 from 5"]
+  ranges = ["", "to", "5 to", "to 5", "5 6", "5-6", "5 to 6 to 7", "5 to 0"]
+  for line in limits[..] + bad_years + finds { expect complaint("\n{line}") == no_form }
+  for range in ranges { expect complaint("\nfind a in 1 made {range}") == no_form }
+}
+
+test "a line that fits no form gets the code of its first character outside ASCII" {
+  (line, code) = each(
+    ("\u{feff}# Trench 2", "U+FEFF"),
+    ("\u{feff}", "U+FEFF"),
+    ("1 not after 5\u{a0}BC", "U+00A0"),
+    ("find é in 1 made 5–6", "U+00E9"),
+    ("1 not aftér 5 # a\u{85}b", "U+00E9"),
+  )
+  expect complaint("\n{line}") == "{no_form}. The line has {code} in it"
+}
+
+test "a range can't run backwards" {
+  range = each("6 to 5", "100 to 50 BC", "1 to 1 BC", "5 BC to 6 BC")
+  expect complaint("find a in 1 made {range}") == "line 1: the range of years runs backwards"
+}
+
+test "a find's name can't be used again, though its twin can" {
+  expect complaint("\nfind SF1 in 1\nfind sf01 in 1\nfind SF1 in {each("1", "A1 made 5")}")
+    == "line 4: there's already a find \"SF1\", on line 2"
+}
+
+test "a layer that the observations don't name is refused, with its twin if it has one" {
+  line = each("N not before 5", "N not after 5", "find a in N", "find a in N made 6 to 5")
+  (name, hint) = each(
+    ("70", ""),
+    ("7", ". It may be another spelling of \"007\""),
+    ("a01", ". It may be another spelling of \"A1\""),
+    ("000000001", ". It may be another spelling of \"1\""),
+    ("\u{feff}1", ". The name has U+FEFF in it"),
+  )
+  expect complaint("\n" + line.replace("N", name))
+    == "line 2: the observations have no layer \"{name}\"{hint}"
+}
+
+test "only the first bad line is reported" {
+  bad = ["1 not", "9 not after 5", "find b in 1 made 6 to 5", "find a in 1", "#\u{85}1"]
+  first = "find a in 1\n{bad[each(0..5)]}\n"
+  expect complaint(first).starts_with("line 2: ")
+  expect complaint(first + bad[each(0..5)]) == complaint(first)
+}
+
+test "a bad line can't send codes to the terminal" {
+  message = complaint(each("\x1b[8m not after 5", "find \x1b[8m in 1\nfind \x1b[8m in 1"))
+  expect message.contains("[8m") and not message.contains("\x1b")
+}
+
+test "any text is either read or refused" (text: Text) {
+  _ = complaint(each("", "find ", "find a in ", "find a in 1 made ") + text)
+}
