@@ -1,5 +1,5 @@
 // Carries the evidence's years up and down the sequence.
-import ./evidence { Clue }
+import ./evidence { Clue, Find }
 import ./site { Layer, Observation, Site }
 import ./years { Year }
 
@@ -77,4 +77,16 @@ pub fn date_layers(site: Site, groups: [Size], clues: [Clue]) -> List<Window> {
   }
 
   windows
+}
+
+// The years in which a find can have been made, and how old it must have been when it was buried.
+pub data FindDates { first: Year?, last: Year?, least_age: Int }
+
+pub fn date_find(find: Find, window: Window) -> FindDates {
+  made = find.made else return FindDates { first: none, last: window.latest?.year, least_age: 0 }
+  FindDates {
+    first: made.first,
+    last: if window.latest is some(limit) { min(made.last, limit.year) } else { made.last },
+    least_age: if window.earliest is some(limit) { max(limit.year - made.last, 0) } else { 0 },
+  }
 }

@@ -1,6 +1,6 @@
 import random
 import ./digs
-import ./evidence { Fact, Find, Span }
+import ./evidence { Fact, Span }
 import ./groups { group_layers }
 
 fn windows_of(observations: Str, file: Str) -> List<Window> {
@@ -86,5 +86,20 @@ test "the years are the extremes of all the datings that fit, and clash if none 
     possible = datings.map(laid => laid[layer])
     expect possible.min() == (window.earliest?.year else -2)
     expect possible.max() == (window.latest?.year else 3)
+  }
+
+  for clue in clues {
+    :find(find) = clue.fact else continue
+    var made = List<Int>(), ages = List<Int>()
+    for laid in datings {
+      for year in years_made(find, laid[clue.layer]) {
+        made.push(year)
+        ages.push(laid[clue.layer] - year)
+      }
+    }
+
+    found = date_find(find, windows[clue.layer])
+    expect made.min() == (found.first else -2) and made.max() == (found.last else 3)
+    expect ages.min() == found.least_age
   }
 }
