@@ -1,0 +1,58 @@
+// What `date` has to say, in words.
+import ./dates { FindDates, Limit, Window, date_find }
+import ./evidence { Clue }
+import ./site { Site }
+import ./years
+
+// A year, and the find or the line that sets it.
+fn describe_limit(limit: Limit, site: Site, clues: [Clue]) -> Text {
+  clue = clues[limit.source]
+  source = match clue.fact {
+    :find(find) => "{find.name} in {site.names[clue.layer]}"
+    :not_before(_) | :not_after(_) => "line {clue.line}"
+  }
+
+  "{years.format(limit.year)} ({source})"
+}
+
+fn describe_layer(window: Window, site: Site, clues: [Clue]) -> Text {
+  var halves = List<Text>()
+  if window.earliest is some(limit) {
+    halves.push("not before {describe_limit(limit, site, clues)}")
+  }
+
+  if window.latest is some(limit) {
+    halves.push("not after {describe_limit(limit, site, clues)}")
+  }
+
+  if halves.is_empty() { "undated" } else { halves.join(", ") }
+}
+
+fn describe_find(found: FindDates) -> Text {
+  last = found.last else return "undated"
+  first = found.first else return "made {years.format(last)} or earlier"
+  var text = "made {years.format(first)}"
+  if last != first { text.add(" to {years.format(last)}") }
+  if found.least_age > 0 {
+    unit = if found.least_age == 1 { "year" } else { "years" }
+    text.add(", at least {found.least_age} {unit} old when buried")
+  }
+
+  text
+}
+
+// A line for each layer, with its finds under it.
+pub fn listing(site: Site, clues: [Clue], windows: [Window]) -> Text {
+  var entries = List<Text>()
+  for layer, name in site.names {
+    entries.push("{name}: {describe_layer(windows[layer], site, clues)}\n")
+  }
+
+  for clue in clues {
+    :find(find) = clue.fact else continue
+    found = date_find(find, windows[clue.layer])
+    entries[clue.layer].add("  {find.name}: {describe_find(found)}\n")
+  }
+
+  entries.join("")
+}
