@@ -1,6 +1,8 @@
 // What `date` has to say, in words.
-import ./dates { FindDates, Limit, Window, date_find }
+import printf
+import ./dates { Clash, FindDates, Limit, Window, date_find }
 import ./evidence { Clue }
+import ./groups { shortest_chain }
 import ./site { Site }
 import ./years
 
@@ -55,4 +57,27 @@ pub fn listing(site: Site, clues: [Clue], windows: [Window]) -> Text {
   }
 
   entries.join("")
+}
+
+pub fn clash_message(
+  clash: Clash,
+  site: Site,
+  clues: [Clue],
+  observations_file: Str,
+  evidence_file: Str,
+) -> Text {
+  (upper, lower) = (clues[clash.not_after], clues[clash.not_before])
+  chain = shortest_chain(site, upper.layer, lower.layer)
+    else panic("an earliest year is only carried up or across")
+
+  var text = "the dates clash. At least one of these lines is wrong."
+  for clue in [upper, lower] {
+    text.add("\n  {evidence_file}: line {clue.line}: {printf.replace_control_chars(clue.text)}")
+  }
+
+  for step in chain {
+    text.add("\n  {observations_file}: {site.quote(step.observation)}")
+  }
+
+  text
 }

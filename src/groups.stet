@@ -154,6 +154,13 @@ fn find_circles(site: Site, steps: [Step], groups: [Size]) -> List<Circle> {
   circles
 }
 
+// The fewest steps that lead down or across from one layer to another.
+pub fn shortest_chain(site: Site, from: Layer, to: Layer) -> List<Step>? {
+  steps = steps_in(site)
+  path = try network_of(site, steps).shortest_path(from, to, List.filled(steps.size, u32(1)))
+  path.edges.map(edge => steps[edge])
+}
+
 pub fn Contradiction.message(self, site: Site) -> Text {
   var text = "the sequence is circular. At least one observation in each circle is wrong."
   for index, circle in @circles {

@@ -69,6 +69,17 @@ pub fn Register.sets_latest(self, layer: Size) -> Record? {
   found.first_where(each => each.year == year)
 }
 
+// The first record that's too early for its layer, and the one that sets that layer's earliest.
+pub fn Register.clash(self) -> (Record, Record)? {
+  for record in @records {
+    if record.kind != :not_after { continue }
+    other = @sets_earliest(record.layer) else continue
+    if record.year < other.year { return (record, other) }
+  }
+
+  none
+}
+
 fn Register.cite(self, record: Record) -> Text {
   if record.kind != :find { return "{written(record.year)} (line {record.line})" }
   "{written(record.year)} (SF{record.line} in {@dig.names[record.layer]})"
