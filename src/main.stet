@@ -1,10 +1,14 @@
 // layer-cards write OBSERVATIONS [--out CARDS]
 // layer-cards compare OBSERVATIONS
+// layer-cards date OBSERVATIONS EVIDENCE
 import cli
 import io
 import ./card_file { CardFile }
 import ./comparison
-import ./groups { Contradiction }
+import ./date_report
+import ./dates
+import ./evidence { Clue }
+import ./groups { Contradiction, group_layers }
 import ./old_programs { OldPrograms }
 import ./order { Order, Unreadable }
 import ./overwrite
@@ -27,7 +31,7 @@ claim before save_cards(cards, _) { has_no_twins(cards.site.names) }
 // **No run empties the card file.**
 claim before save_cards(cards, _) { not cards.text.is_empty() }
 
-// Neither command goes on with a site that has no layers.
+// No cards are made for a site that has no layers.
 claim before make_cards(site) { not site.names.is_empty() }
 
 // **`--out` never overwrites the observations,** even if they've been renamed. Making the cards can
@@ -59,6 +63,7 @@ claim never uses OldPrograms except [old_programs.write_cards, old_programs.read
 type Command =
   | write(observations: cli.File, WriteOptions)  // write the cards, or list a contradiction
   | compare(observations: cli.File)  // compare the order in the old and new writers' cards
+  | date(observations: cli.File, evidence: cli.File)  // date the layers and their finds
 
 data WriteOptions {
   out: cli.File?,  // save the cards here instead of printing them
@@ -69,6 +74,7 @@ WriteOptions is cli.Cli { out as "-o --out CARDS" }
 
 table Problem | exit_code: u8 {
   circular    | 1
+  clash       | 1
   bad_input   | 2
   output_lost | 3
   old_program | 4
@@ -165,10 +171,29 @@ fn compare(observations: cli.File) {
   }
 }
 
+fn read_evidence(file: cli.File, site: Site) -> List<Clue> {
+  text = io.read_text(file.path()) catch e { fail Failure(:bad_input, "{e}") }
+  evidence.parse(text, site) catch e { fail Failure(:bad_input, "{file.text()}: {e.message()}") }
+}
+
+fn date(observations: cli.File, evidence_file: cli.File) {
+  site = parse_site(read_observations(open_observations(observations)))
+  layer_groups = group_layers(site) catch e { fail Failure(:circular, e.message(site)) }
+  clues = read_evidence(evidence_file, site)
+  windows = dates.date_layers(site, layer_groups, clues) catch e {
+    message = date_report.clash_message(e, site, clues, observations.text(), evidence_file.text())
+    fail Failure(:clash, message)
+  }
+
+  io.write_stdout(date_report.listing(site, clues, windows)) catch e {
+    fail Failure(:output_lost, "can't write the dates: {e}")
+  }
+}
+
 fn run(command: Command) {
-  // **A refused run leaves the card file as it was,** and so does a comparison.
+  // **A refused run leaves the card file as it was,** and so does comparing or dating.
   claim if fails Failure { problem, .. } and problem != :output_lost { save_cards never called }
-  claim if command is :compare(_) { save_cards never called }
+  claim if command is :compare(_) | :date(_, _) { save_cards never called }
 
   // A write only succeeds if its cards were given out.
   claim if succeeds and command is :write(_, _) { io.save_or_print returned _ }
@@ -176,6 +201,7 @@ fn run(command: Command) {
   match command {
     :write(observations, options) => write(observations, options.out?.path())
     :compare(observations) => compare(observations)
+    :date(observations, evidence_file) => date(observations, evidence_file)
   }
 }
 

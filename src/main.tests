@@ -423,3 +423,116 @@ test "a crash of either old program is its failure, in either command" with scen
     })
   }
 }
+
+fn run_date(observations: Str, finds: Str) -> CommandResult {
+  write_file("site.txt", observations)
+  write_file("finds.txt", finds)
+  run_command("date site.txt finds.txt")
+}
+
+test "layers and finds are dated, with no help from Python" with scenarios {
+  finds = """
+    find SF1 in 10 made 330 to 335
+    find SF2 in 10 made 55 BC
+    find SF3 in 10
+    10 not before 300
+    10 not after 410
+    find 2026.14.103 in 20 made 240 to 450
+    find nail in 1
+    find axe in 9 made 4000 BC to 2500 BC
+    """
+  expected = """
+    1: not before 330 (SF1 in 10)
+      nail: undated
+    9: not before 240 (2026.14.103 in 20)
+      axe: made 4000 BC to 2500 BC, at least 2739 years old when buried
+    10: not before 330 (SF1 in 10), not after 410 (line 5)
+      SF1: made 330 to 335
+      SF2: made 55 BC, at least 384 years old when buried
+      SF3: made 410 or earlier
+    20: not before 240 (2026.14.103 in 20), not after 410 (line 5)
+      2026.14.103: made 240 to 410
+    30: undated
+    120: not before 240 (2026.14.103 in 20), not after 410 (line 5)
+    """
+  with_tool(() => {
+    expect run_date("1 above 10\n10 above 20\n20 same as 120\n9 above 120\n30\n", "{finds}\n")
+      == CommandResult { stdout: "{expected}\n" }
+    expect OldPrograms.read_sequence.calls.is_empty()
+  })
+}
+
+test "layers may share a year, and the first line that sets it is given" with scenarios {
+  finds = "\u{feff}# Ties\r\n1 not after 1\r\n3 not before 1\r\n\r\n"
+    + "find B in 2 made 1 to 40  # a brooch\r\nfind A in 2 made 20 BC to 1 BC\r\n"
+    + "2 not after 1\r\nfind C in 4 made 10 BC to 14"
+  expected = """
+    1: not before 1 (line 3), not after 1 (line 2)
+    2: not before 1 (line 3), not after 1 (line 2)
+      B: made 1
+      A: made 20 BC to 1 BC, at least 1 year old when buried
+    3: not before 1 (line 3), not after 1 (line 2)
+    4: not before 10 BC (C in 4), not after 1 (line 2)
+      C: made 10 BC to 1
+    5: not after 1 (line 2)
+    """
+  with_tool(() => {
+    expect run_date("1 above 2\n3 below 2\n3 above 4\n4 above 5\n", finds)
+      == CommandResult { stdout: "{expected}\n" }
+  })
+}
+
+test "the evidence may be empty" with scenarios {
+  with_tool(() => {
+    expect run_date("10 above 9\n", "") == CommandResult { stdout: "9: undated\n10: undated\n" }
+  })
+}
+
+test "a clash is explained, and gets no dates" with scenarios {
+  finds = "find SF1 in 4 made 330 to 335\n1 not after 329\n"
+  message = """
+    the dates clash. At least one of these lines is wrong.
+      finds.txt: line 2: 1 not after 329
+      finds.txt: line 1: find SF1 in 4 made 330 to 335
+      site.txt: line 1: 1 above 2
+      site.txt: line 2: 3 same as 2
+      site.txt: line 3: 4 below 3
+    """
+  with_tool(() => {
+    expect run_date("1 above 2\n3 same as 2\n4 below 3\n", finds) == refusal(1, message)
+  })
+}
+
+test "a bad line of evidence is refused with its file's name, even after a clash" with scenarios {
+  twin = "the observations have no layer \"7\". It may be another spelling of \"007\""
+  with_tool(() => {
+    expect run_date("1 above 007\n", "1 not after 100\n1 not before 200\nfind SF1 in 7 made 50\n")
+      == refusal(2, "finds.txt: line 3: {twin}")
+    expect run_date("1 above 2\n", "find SF1 in 2 made 100 to 50 BC\n")
+      == refusal(2, "finds.txt: line 1: the range of years runs backwards")
+  })
+}
+
+test "evidence that can't be read is refused" with scenarios {
+  file = each("missing", "binary", "locked", "folder")
+  with_tool(() => {
+    write_file("binary", [0xff])
+    write_file("locked", "")
+    file_details.chmod("locked", 0o200)
+    io.make_folders("folder")
+    run = run_command("date pair {file}")
+    expect run.exit_code == 2 and run.stdout == ""
+    expect run.stderr.starts_with("layer-cards: \"{file}\": ")
+  })
+}
+
+test "observations are refused just as write refuses them, whatever the evidence" with scenarios {
+  (observations, exit_code) =
+    each(("1 above 2\n2 above 1\n", 1), ("", 2), ("1 over 2", 2), ("1 above 01", 2))
+  with_tool(() => {
+    run = run_date(observations, "1 not after 0\n")
+    expect run.exit_code == exit_code and run == run_command("write site.txt")
+    expect run_command("date site.txt missing") == run
+    expect run_command("date missing finds.txt") == run_command("write missing")
+  })
+}
