@@ -59,7 +59,11 @@ if [ -w /dev/full ]; then
   for command in write compare; do
     expect_exit 3 sh -c '"$PROGRAM" "$0" site > /dev/full' "$command"
   done
+  expect_exit 3 sh -c '"$PROGRAM" date site /dev/null > /dev/full'
 fi
+
+expect_exit 0 "$PROGRAM" date "$project/examples/trench.txt" "$project/examples/finds.txt"
+expect_text out '10: not before 330 (SF1 in 10), not after 410 (line 5)'
 
 echo '3 above 1' >> site
 expect_exit 1 "$PROGRAM" write site
