@@ -1,5 +1,6 @@
 // Carries the evidence's years up and down the sequence.
 import ./evidence { Clue, Find }
+import ./sequence { is_grouping, is_never_earlier }
 import ./site { Layer, Observation, Site }
 import ./years { Year }
 
@@ -45,30 +46,102 @@ fn End.turn(self, group: Size) -> Int {
   if self is :earliest { group } else { -group }
 }
 
-// Returns each group's limit.
+// Whether the observations make a limit on one layer hold for the other too.
+spec fn End.passes(self, site: Site, from: Layer, to: Layer) -> Bool {
+  match self {
+    :earliest => is_never_earlier(site.observations, to, from)
+    :latest => is_never_earlier(site.observations, from, to)
+  }
+}
+
+// Whether the limit's source has that year, and bears on this layer.
+spec fn End.is_founded(self, limit: Limit?, layer: Layer, site: Site, clues: [Clue]) -> Bool {
+  if limit is some(Limit { year, source }) {
+    source < clues.size
+      and @year_in(clues[source]) == year
+      and @passes(site, clues[source].layer, layer)
+  }
+}
+
+// Whether there's a limit that's tighter than this year, or has it from no later in the file.
+spec fn End.covers(self, found: Limit?, year: Int, source: Int) -> Bool {
+  limit = found else return false
+  (limit.year == year and limit.source <= source)
+    or (self is :earliest and limit.year > year)
+    or (self is :latest and limit.year < year)
+}
+
+// **The rule for a layer's limit.** It comes from a clue that bears on the layer, and neither the
+// layer's own clues nor the layers that pass their limits to it have a better one.
+spec fn End.is_carried(self, limits: [Limit?], site: Site, clues: [Clue]) -> Bool {
+  limits.size == site.names.size
+    and (every layer, limit in limits { @is_founded(limit, layer, site, clues) })
+    and (every source, clue in clues {
+      clue.layer < limits.size
+        and if @year_in(clue) is some(year) { @covers(limits[clue.layer], year, source) }
+    })
+    and every each in site.observations {
+      (from, to) = @direction(each)
+      if limits[from] is some(limit) { @covers(limits[to], limit.year, limit.source) }
+    }
+}
+
+// Returns each layer's limit.
 fn carry(end: End, site: Site, groups: [Size], clues: [Clue]) -> List<Limit?> {
+  require groups.all(group => group < groups.size), clues.all(clue => clue.layer < groups.size)
+  proved require groups.size == site.names.size, is_grouping(site.observations, groups)
+  claim end.is_carried(result, site, clues)
+
+  proof sequence.same_is_never_earlier(site.observations)
   var limits: List<Limit?> = List.filled(groups.size, none)
   for source, clue in clues {
+    invariant every layer, group in groups { end.is_founded(limits[group], layer, site, clues) }
+    invariant every i in 0..source {
+      if end.year_in(clues[i]) is some(year) { end.covers(limits[groups[clues[i].layer]], year, i) }
+    }
+
     year = end.year_in(clue) else continue
     group = groups[clue.layer]
     limits[group] = end.tighter(limits[group], Limit { year, source })
   }
 
   in_turn = site.observations.sorted_by(each => end.turn(groups[end.direction(each).0]))
-  for observation in in_turn {
+  for done, observation in in_turn {
+    invariant every layer, group in groups { end.is_founded(limits[group], layer, site, clues) }
+    invariant every i, clue in clues {
+      if end.year_in(clue) is some(year) { end.covers(limits[groups[clue.layer]], year, i) }
+    }
+
+    invariant every i in 0..done {
+      (from, to) = end.direction(in_turn[i])
+      if limits[groups[from]] is some(limit) {
+        end.covers(limits[groups[to]], limit.year, limit.source)
+      }
+    }
+
     (from, to) = end.direction(observation)
     limit = limits[groups[from]] else continue
     limits[groups[to]] = end.tighter(limits[groups[to]], limit)
   }
 
-  limits
+  groups.map(group => limits[group])
 }
 
 // Returns each layer's window. `groups` is what `group_layers` made of the site.
 pub fn date_layers(site: Site, groups: [Size], clues: [Clue]) -> List<Window> {
+  proved require groups.size == site.names.size, is_grouping(site.observations, groups)
+  claim if succeeds {
+    End.earliest.is_carried(result.map(window => window.earliest), site, clues)
+      and End.latest.is_carried(result.map(window => window.latest), site, clues)
+  }
+
   earliest = carry(:earliest, site, groups, clues)
   latest = carry(:latest, site, groups, clues)
-  windows = groups.map(group => Window { earliest: earliest[group], latest: latest[group] })
+  windows = List.filled_by(groups.size, layer => Window {
+    earliest: earliest[layer],
+    latest: latest[layer],
+  })
+
   for at, clue in clues {
     limit = windows[clue.layer].earliest else continue
     if clue.fact is :not_after(year) and year < limit.year {

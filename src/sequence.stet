@@ -134,3 +134,24 @@ pub proof fn every_dating_agrees(
     later_within_has_a_later_date(observations, dates, later, earlier, length.steps)
   }
 }
+
+// Whether each layer can have been laid in this year. Unlike the dates above, a year may be shared
+// by layers that lie one on the other.
+pub spec fn keeps_order(observations: [Observation], laid: [Int]) -> Bool {
+  every each in observations {
+    each.subject < laid.size and each.other < laid.size and match each.relation {
+      :above => laid[each.subject] >= laid[each.other]
+      :below => laid[each.subject] <= laid[each.other]
+      :same_as => laid[each.subject] == laid[each.other]
+    }
+  }
+}
+
+// Whether the observations rule out `a` being laid in an earlier year than `b`.
+pub spec fn is_never_earlier(observations: [Observation], a: Layer, b: Layer) -> Bool {
+  every laid: List<Int> {
+    if keeps_order(observations, laid) {
+      a == b or (a < laid.size and b < laid.size and laid[a] >= laid[b])
+    }
+  }
+}

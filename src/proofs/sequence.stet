@@ -164,3 +164,33 @@ pub proof fn later_after_a_step(
     later_by(observations, later, earlier, Length { steps: length.steps + 1 })
   }
 }
+
+proof fn same_within_is_never_earlier(observations: [Observation], a: Layer, b: Layer, steps: Int) {
+  decreases steps
+  require is_same_within(observations, a, b, steps)
+  claim is_never_earlier(observations, a, b)
+
+  prove every next: Layer {
+    if steps > 0
+        and seen_same(observations, a, next)
+        and is_same_within(observations, next, b, steps - 1) {
+      is_never_earlier(observations, a, b)
+    }
+  } by {
+    same_within_is_never_earlier(observations, next, b, steps - 1)
+  }
+}
+
+pub proof fn same_is_never_earlier(observations: [Observation]) {
+  claim every a: Layer {
+    every b: Layer {
+      if is_same(observations, a, b) { is_never_earlier(observations, a, b) }
+    }
+  } by {
+    prove every length: Length {
+      if is_same_within(observations, a, b, length.steps) { is_never_earlier(observations, a, b) }
+    } by {
+      same_within_is_never_earlier(observations, a, b, length.steps)
+    }
+  }
+}
