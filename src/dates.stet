@@ -1,8 +1,11 @@
 // Carries the evidence's years up and down the sequence.
+import ./dating { Dating, can_be_dated }
 import ./evidence { Clue, Find }
 import ./sequence { is_grouping, is_never_earlier }
 import ./site { Layer, Observation, Site }
-import ./years { Year }
+import ./years { Year, first_year }
+
+part proofs/dates
 
 // A year, and the position of the clue that sets it.
 pub data Limit { year: Year, source: Size }
@@ -82,7 +85,8 @@ spec fn End.is_carried(self, limits: [Limit?], site: Site, clues: [Clue]) -> Boo
     })
     and every each in site.observations {
       (from, to) = @direction(each)
-      if limits[from] is some(limit) { @covers(limits[to], limit.year, limit.source) }
+      (if limits[from] is some(limit) { @covers(limits[to], limit.year, limit.source) })
+        and if each.relation is :same_as { limits[to] == limits[from] }
     }
 }
 
@@ -135,6 +139,9 @@ pub fn date_layers(site: Site, groups: [Size], clues: [Clue]) -> List<Window> {
       and End.latest.is_carried(result.map(window => window.latest), site, clues)
   }
 
+  // **The dates clash exactly when no dating fits.**
+  claim fails == not can_be_dated(site, clues)
+
   earliest = carry(:earliest, site, groups, clues)
   latest = carry(:latest, site, groups, clues)
   windows = List.filled_by(groups.size, layer => Window {
@@ -145,10 +152,12 @@ pub fn date_layers(site: Site, groups: [Size], clues: [Clue]) -> List<Window> {
   for at, clue in clues {
     limit = windows[clue.layer].earliest else continue
     if clue.fact is :not_after(year) and year < limit.year {
+      proof a_clash_has_no_dating(earliest, site, clues, at)
       fail Clash { not_after: at, not_before: limit.source }
     }
   }
 
+  proof the_earliest_dating_fits(earliest, site, clues, :earliest)
   windows
 }
 

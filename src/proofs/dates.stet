@@ -1,0 +1,57 @@
+part of dates
+
+// Every dating that fits keeps to the limits.
+proof fn limits_hold(end: End, limits: [Limit?], site: Site, clues: [Clue], dating: Dating) {
+  require end.is_carried(limits, site, clues), dating.fits(site, clues)
+  claim every layer, found in limits {
+    if found is some(limit) {
+      if end is :earliest {
+        dating.laid[layer] >= limit.year
+      } else {
+        dating.laid[layer] <= limit.year
+      }
+    }
+  }
+
+  sequence.never_earlier_in(site.observations, sequence.Years { laid: dating.laid })
+}
+
+spec fn is_too_early(clue: Clue, earliest: [Limit?]) -> Bool {
+  clue.fact is :not_after(year)
+    and clue.layer < earliest.size
+    and earliest[clue.layer] is some(limit)
+    and year < limit.year
+}
+
+proof fn a_clash_has_no_dating(earliest: [Limit?], site: Site, clues: [Clue], at: Size) {
+  require End.earliest.is_carried(earliest, site, clues)
+  require at < clues.size, is_too_early(clues[at], earliest)
+  claim not can_be_dated(site, clues)
+
+  prove every dating: Dating { not dating.fits(site, clues) } by {
+    if dating.fits(site, clues) { limits_hold(:earliest, earliest, site, clues, dating) }
+  }
+}
+
+// The first or last year in which a find that was buried in this year can have been made.
+spec fn End.year_made(self, clue: Clue, buried: Int) -> Int {
+  :find(find) = clue.fact else return buried
+  span = find.made else return buried
+  if self is :earliest { span.first } else { min(span.last, buried) }
+}
+
+// Lays each layer at its limit, or else in the year `otherwise`, and has every find made at one end
+// of its years.
+spec fn dating_at(limits: [Limit?], otherwise: Int, clues: [Clue], finds: End) -> Dating {
+  laid = limits.map(found => if found is some(limit) { Int(limit.year) } else { otherwise })
+  Dating {
+    laid,
+    made: clues.map(clue => finds.year_made(clue, laid.get(clue.layer) else otherwise)),
+  }
+}
+
+proof fn the_earliest_dating_fits(earliest: [Limit?], site: Site, clues: [Clue], finds: End) {
+  require End.earliest.is_carried(earliest, site, clues)
+  require every clue in clues { not is_too_early(clue, earliest) }
+  claim dating_at(earliest, first_year, clues, finds).fits(site, clues), can_be_dated(site, clues)
+}
