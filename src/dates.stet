@@ -1,9 +1,9 @@
 // Carries the evidence's years up and down the sequence.
-import ./dating { Dating, can_be_dated }
+import ./dating { Dating, can_be_dated, is_least, is_most }
 import ./evidence { Clue, Find }
 import ./sequence { is_grouping, is_never_earlier }
 import ./site { Layer, Observation, Site }
-import ./years { Year, first_year }
+import ./years { Year, first_year, last_year }
 
 part proofs/dates
 
@@ -139,6 +139,9 @@ pub fn date_layers(site: Site, groups: [Size], clues: [Clue]) -> List<Window> {
       and End.latest.is_carried(result.map(window => window.latest), site, clues)
   }
 
+  // **No dating that fits falls outside these years, and each is reached by one that fits.**
+  claim if succeeds { are_exact(result, site, clues) }
+
   // **The dates clash exactly when no dating fits.**
   claim fails == not can_be_dated(site, clues)
 
@@ -157,7 +160,7 @@ pub fn date_layers(site: Site, groups: [Size], clues: [Clue]) -> List<Window> {
     }
   }
 
-  proof the_earliest_dating_fits(earliest, site, clues, :earliest)
+  proof carried_limits_are_exact(windows, earliest, latest, site, clues)
   windows
 }
 
@@ -171,4 +174,23 @@ pub fn date_find(find: Find, window: Window) -> FindDates {
     last: if window.latest is some(limit) { min(made.last, limit.year) } else { made.last },
     least_age: if window.earliest is some(limit) { max(limit.year - made.last, 0) } else { 0 },
   }
+}
+
+// Whether the years of the layers, and those that `date_find` gives their finds, are just as tight
+// as they can be.
+pub spec fn are_exact(windows: [Window], site: Site, clues: [Clue]) -> Bool {
+  windows.size == site.names.size
+    and (every layer, window in windows {
+      (if window.earliest is some(limit) { is_least(limit.year, :laid(layer), site, clues) })
+        and if window.latest is some(limit) { is_most(limit.year, :laid(layer), site, clues) }
+    })
+    and every at, clue in clues {
+      clue.layer < windows.size
+        and if clue.fact is :find(find) {
+          found = date_find(find, windows[clue.layer])
+          (if found.first is some(year) { is_least(year, :made(at), site, clues) })
+            and (if found.last is some(year) { is_most(year, :made(at), site, clues) })
+            and is_least(found.least_age, :age(at, clue.layer), site, clues)
+        }
+    }
 }

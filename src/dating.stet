@@ -2,7 +2,7 @@
 // made in these terms, and none of this runs.
 import ./evidence { Clue }
 import ./sequence { keeps_order }
-import ./site { Site }
+import ./site { Layer, Site }
 
 // A year for each layer, and one for each clue, which only matters if that's a find. Unlike the
 // years that can be written, these have no limit.
@@ -27,4 +27,35 @@ pub spec fn Dating.fits(self, site: Site, clues: [Clue]) -> Bool {
 
 pub spec fn can_be_dated(site: Site, clues: [Clue]) -> Bool {
   any dating: Dating { dating.fits(site, clues) }
+}
+
+// The year in which a layer was laid or a find was made, or a find's age when it was buried.
+pub type Figure = laid(Layer) | made(find: Size) | age(find: Size, Layer)
+
+pub spec fn Dating.value_of(self, figure: Figure) -> Int? {
+  match figure {
+    :laid(layer) => @laid.get(layer)
+    :made(find) => @made.get(find)
+    :age(find, layer) => (try @laid.get(layer)) - (try @made.get(find))
+  }
+}
+
+// Whether a dating that fits gives the figure this value, and none gives it less.
+pub spec fn is_least(value: Int, figure: Figure, site: Site, clues: [Clue]) -> Bool {
+  (any dating: Dating {
+    dating.fits(site, clues) and dating.value_of(figure) == value
+  })
+    and every dating: Dating {
+      if dating.fits(site, clues) { dating.value_of(figure) is some(other) and other >= value }
+    }
+}
+
+// Whether a dating that fits gives the figure this value, and none gives it more.
+pub spec fn is_most(value: Int, figure: Figure, site: Site, clues: [Clue]) -> Bool {
+  (any dating: Dating {
+    dating.fits(site, clues) and dating.value_of(figure) == value
+  })
+    and every dating: Dating {
+      if dating.fits(site, clues) { dating.value_of(figure) is some(other) and other <= value }
+    }
 }

@@ -1,17 +1,21 @@
 part of dates
 
-// Every dating that fits keeps to the limits.
-proof fn limits_hold(end: End, limits: [Limit?], site: Site, clues: [Clue], dating: Dating) {
-  require end.is_carried(limits, site, clues), dating.fits(site, clues)
-  claim every layer, found in limits {
+spec fn End.is_kept(self, limits: [Limit?], dating: Dating) -> Bool {
+  limits.size == dating.laid.size and every layer, found in limits {
     if found is some(limit) {
-      if end is :earliest {
+      if self is :earliest {
         dating.laid[layer] >= limit.year
       } else {
         dating.laid[layer] <= limit.year
       }
     }
   }
+}
+
+// Every dating that fits keeps to the limits.
+proof fn limits_hold(end: End, limits: [Limit?], site: Site, clues: [Clue], dating: Dating) {
+  require end.is_carried(limits, site, clues), dating.fits(site, clues)
+  claim end.is_kept(limits, dating)
 
   sequence.never_earlier_in(site.observations, sequence.Years { laid: dating.laid })
 }
@@ -54,4 +58,41 @@ proof fn the_earliest_dating_fits(earliest: [Limit?], site: Site, clues: [Clue],
   require End.earliest.is_carried(earliest, site, clues)
   require every clue in clues { not is_too_early(clue, earliest) }
   claim dating_at(earliest, first_year, clues, finds).fits(site, clues), can_be_dated(site, clues)
+}
+
+proof fn the_latest_dating_fits(latest: [Limit?], site: Site, clues: [Clue], other: Dating) {
+  require End.latest.is_carried(latest, site, clues), other.fits(site, clues)
+  claim dating_at(latest, last_year, clues, :latest).fits(site, clues)
+
+  limits_hold(:latest, latest, site, clues, other)
+}
+
+// Three datings reach every year and every age between them.
+proof fn carried_limits_are_exact(
+  windows: [Window],
+  earliest: [Limit?],
+  latest: [Limit?],
+  site: Site,
+  clues: [Clue],
+) {
+  require End.earliest.is_carried(earliest, site, clues), End.latest.is_carried(latest, site, clues)
+  require every clue in clues { not is_too_early(clue, earliest) }
+  require windows.size == site.names.size
+  require every layer, window in windows {
+    window.earliest == earliest[layer] and window.latest == latest[layer]
+  }
+
+  claim can_be_dated(site, clues), are_exact(windows, site, clues)
+
+  the_earliest_dating_fits(earliest, site, clues, :earliest)
+  the_earliest_dating_fits(earliest, site, clues, :latest)
+  the_latest_dating_fits(latest, site, clues, dating_at(earliest, first_year, clues, :earliest))
+  prove every dating: Dating {
+    if dating.fits(site, clues) {
+      End.earliest.is_kept(earliest, dating) and End.latest.is_kept(latest, dating)
+    }
+  } by {
+    limits_hold(:earliest, earliest, site, clues, dating)
+    limits_hold(:latest, latest, site, clues, dating)
+  }
 }
