@@ -7,6 +7,7 @@ import ./card_file { CardFile }
 import ./comparison
 import ./date_report
 import ./dates
+import ./dating { can_be_dated }
 import ./evidence { Clue }
 import ./groups { Contradiction, group_layers }
 import ./old_programs { OldPrograms }
@@ -31,8 +32,9 @@ claim before save_cards(cards, _) { has_no_twins(cards.site.names) }
 // **No run empties the card file.**
 claim before save_cards(cards, _) { not cards.text.is_empty() }
 
-// No cards are made for a site that has no layers.
+// No command goes on with a site that has no layers.
 claim before make_cards(site) { not site.names.is_empty() }
+claim before read_evidence(_, site) { not site.names.is_empty() }
 
 // **`--out` never overwrites the observations,** even if they've been renamed. Making the cards can
 // take a while, so only an answer from after that counts.
@@ -177,6 +179,34 @@ fn read_evidence(file: cli.File, site: Site) -> List<Clue> {
 }
 
 fn date(observations: cli.File, evidence_file: cli.File) {
+  claim never uses files except [files.read]
+
+  // The site that's dated is the one that was read, and it's never wrongly called circular.
+  claim before read_evidence(_, site) {
+    any parse_site(_) returned parsed { parsed == site }
+  }
+
+  claim if fails Failure { problem: :circular, .. } {
+    any parse_site(_) returned site { is_contradictory(site.observations) }
+  }
+
+  // **I'm told that the dates clash exactly when no dating fits.**
+  claim (fails Failure { problem: :clash, .. })
+    == any read_evidence(_, site) returned clues { not can_be_dated(site, clues) }
+
+  // **What's printed is a listing of exact years,** and a run only succeeds once that's done.
+  claim if succeeds { io.write_stdout returned _ }
+  claim before io.write_stdout(output) {
+    any read_evidence(_, site) returned clues {
+      any date_report.listing(listed_site, listed_clues, windows) returned text {
+        listed_site == site
+          and listed_clues == clues
+          and dates.are_exact(windows, site, clues)
+          and output == text.bytes
+      }
+    }
+  }
+
   site = parse_site(read_observations(open_observations(observations)))
   layer_groups = group_layers(site) catch e { fail Failure(:circular, e.message(site)) }
   clues = read_evidence(evidence_file, site)
