@@ -155,7 +155,6 @@ pub fn date_layers(site: Site, groups: [Size], clues: [Clue]) -> List<Window> {
   for at, clue in clues {
     limit = windows[clue.layer].earliest else continue
     if clue.fact is :not_after(year) and year < limit.year {
-      proof a_clash_has_no_dating(earliest, site, clues, at)
       fail Clash { not_after: at, not_before: limit.source }
     }
   }

@@ -148,7 +148,7 @@ pub spec fn keeps_order(observations: [Observation], laid: [Int]) -> Bool {
 }
 
 // A year for each layer. Unlike an Int, it has no limit.
-pub spec data Years { laid: List<Int> }
+spec data Years { laid: List<Int> }
 
 // Whether the observations rule out `a` being laid in an earlier year than `b`.
 pub spec fn is_never_earlier(observations: [Observation], a: Layer, b: Layer) -> Bool {

@@ -1,40 +1,10 @@
 part of dates
 
-spec fn End.is_kept(self, limits: [Limit?], dating: Dating) -> Bool {
-  limits.size == dating.laid.size and every layer, found in limits {
-    if found is some(limit) {
-      if self is :earliest {
-        dating.laid[layer] >= limit.year
-      } else {
-        dating.laid[layer] <= limit.year
-      }
-    }
-  }
-}
-
-// Every dating that fits keeps to the limits.
-proof fn limits_hold(end: End, limits: [Limit?], site: Site, clues: [Clue], dating: Dating) {
-  require end.is_carried(limits, site, clues), dating.fits(site, clues)
-  claim end.is_kept(limits, dating)
-
-  sequence.never_earlier_in(site.observations, sequence.Years { laid: dating.laid })
-}
-
 spec fn is_too_early(clue: Clue, earliest: [Limit?]) -> Bool {
   clue.fact is :not_after(year)
     and clue.layer < earliest.size
     and earliest[clue.layer] is some(limit)
     and year < limit.year
-}
-
-proof fn a_clash_has_no_dating(earliest: [Limit?], site: Site, clues: [Clue], at: Size) {
-  require End.earliest.is_carried(earliest, site, clues)
-  require at < clues.size, is_too_early(clues[at], earliest)
-  claim not can_be_dated(site, clues)
-
-  prove every dating: Dating { not dating.fits(site, clues) } by {
-    if dating.fits(site, clues) { limits_hold(:earliest, earliest, site, clues, dating) }
-  }
 }
 
 // The first or last year in which a find that was buried in this year can have been made.
@@ -63,11 +33,8 @@ proof fn the_earliest_dating_fits(earliest: [Limit?], site: Site, clues: [Clue],
 proof fn the_latest_dating_fits(latest: [Limit?], site: Site, clues: [Clue], other: Dating) {
   require End.latest.is_carried(latest, site, clues), other.fits(site, clues)
   claim dating_at(latest, last_year, clues, :latest).fits(site, clues)
-
-  limits_hold(:latest, latest, site, clues, other)
 }
 
-// Three datings reach every year and every age between them.
 proof fn carried_limits_are_exact(
   windows: [Window],
   earliest: [Limit?],
@@ -84,15 +51,8 @@ proof fn carried_limits_are_exact(
 
   claim can_be_dated(site, clues), are_exact(windows, site, clues)
 
+  // These reach the earliest years, the finds' least ages, and the latest years.
   the_earliest_dating_fits(earliest, site, clues, :earliest)
   the_earliest_dating_fits(earliest, site, clues, :latest)
   the_latest_dating_fits(latest, site, clues, dating_at(earliest, first_year, clues, :earliest))
-  prove every dating: Dating {
-    if dating.fits(site, clues) {
-      End.earliest.is_kept(earliest, dating) and End.latest.is_kept(latest, dating)
-    }
-  } by {
-    limits_hold(:earliest, earliest, site, clues, dating)
-    limits_hold(:latest, latest, site, clues, dating)
-  }
 }

@@ -194,12 +194,3 @@ pub proof fn same_is_never_earlier(observations: [Observation]) {
     }
   }
 }
-
-pub proof fn never_earlier_in(observations: [Observation], years: Years) {
-  require keeps_order(observations, years.laid)
-  claim every a: Layer {
-    every b: Layer {
-      if a != b and is_never_earlier(observations, a, b) { years.laid[a] >= years.laid[b] }
-    }
-  }
-}
