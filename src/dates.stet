@@ -167,6 +167,10 @@ pub fn date_layers(site: Site, groups: [Size], clues: [Clue]) -> List<Window> {
 pub data FindDates { first: Year?, last: Year?, least_age: Int }
 
 pub fn date_find(find: Find, window: Window) -> FindDates {
+  // Leaving a year out would be exact too, so that's only done if nothing gives it.
+  claim (result.first is none) == (find.made is none)
+  claim (result.last is none) == (find.made is none and window.latest is none)
+
   made = find.made else return FindDates { first: none, last: window.latest?.year, least_age: 0 }
   FindDates {
     first: made.first,
