@@ -3,6 +3,7 @@
 Writes a dig's layer cards without losing any of the sequence. It replaces an older Python writer,
 which drops links when a card is full. It groups equivalent layers, removes the links that others
 imply, and adds continuation cards where the slots still run out. The old reader reads its cards.
+It also dates the layers and their finds.
 
 ## Running it
 
@@ -12,6 +13,7 @@ and the folder tmp/main.foreign, which has to stay beside it.
     tmp/main write examples/trench.txt                       # prints the cards
     tmp/main write examples/trench.txt --out tmp/cards.txt   # saves them
     tmp/main compare examples/trench.txt
+    tmp/main date examples/trench.txt examples/finds.txt     # prints the dates
 
 `--out` only replaces an ordinary file if it's empty or a card file. In a card file every line has 80
 characters, with one word in columns 1 to 8 and a whole number in columns 9 to 16, each starting in
@@ -28,7 +30,7 @@ written to, and never read.
     Recovered only from the new cards:
       10 is later than 14, 20, 120
 
-Both commands refuse a circular sequence:
+Every command refuses a circular sequence:
 
     layer-cards: the sequence is circular. At least one observation in each circle is wrong.
     Circle 1:
@@ -36,9 +38,9 @@ Both commands refuse a circular sequence:
       line 3: 3 same as 2
       line 4: 1 below 3
 
-The exit code is 0 for success (even if the writers differ), 1 for a circle, 2 for bad input or a
-missing tmp/main.foreign, 3 if the output can't be written, and 4 if an old program fails or misreads
-the new cards.
+The exit code is 0 for success (even if the writers differ), 1 for a circle or dates that clash, 2
+for bad input or a missing tmp/main.foreign, 3 if the output can't be written, and 4 if an old
+program fails or misreads the new cards.
 
 The old programs also run by themselves:
 
@@ -49,8 +51,8 @@ The old programs also run by themselves:
 
 Each line of an observations file is `A above B`, `A below B`, `A same as B`, or a layer by itself.
 The upper layer is the later one. A word that begins with `#` starts a comment. A layer's name has
-one to eight of `A-Z a-z 0-9 . - _ /`, and begins and ends with a letter or a digit. Both commands
-refuse a file that names no layer.
+one to eight of `A-Z a-z 0-9 . - _ /`, and begins and ends with a letter or a digit. Every command
+refuses a file that names no layer.
 
 Two names are twins if they match once capitals are ignored and the leading zeros of each run of
 digits are dropped, as `7` and `007` do, or `A1` and `a01`, but not `1.2` and `1.20`. They could be
@@ -69,12 +71,54 @@ Every pair is checked, so time and memory grow with the square of the number of 
 sequence of 10,000 layers takes about 0.3 s and 40 MB, and one of 100,000 takes 20 s and 3 GB. Those
 sizes are the larger process's, as Python has its own. `compare` takes twice as much.
 
+## Evidence and dates
+
+An evidence file has the line ends, spacing and comments of observations, and may be empty. Its
+forms are:
+
+    find SF1 in 10 made 330 to 335
+    find SF2 in 10 made 55 BC
+    find SF3 in 10
+    10 not before 300
+    10 not after 410
+
+A year is one to six digits, the first not 0, and then the word `BC` if it's BC. There's no year 0.
+A find's name is any word. The first line that fits no form, has a range that runs backwards, uses a
+find's name again or names a layer that the observations don't is refused, with exit code 2.
+
+A layer was laid in the same year as its equivalents, no earlier than the layers below it, and no
+earlier than its finds were made. So `not before` years and finds' first years are carried up the
+sequence, and `not after` years down it. `date` lists the layers in filing order, each with its own
+finds in the file's order:
+
+    10: not before 330 (SF1 in 10), not after 410 (line 5)
+      SF1: made 330 to 335
+      SF2: made 55 BC, at least 384 years old when buried
+      SF3: made 410 or earlier
+
+The brackets give the first find or line that sets the year. An unknown half is left out, and a layer
+or a find with neither is `undated`. A find's last year is capped at its layer's latest, and never
+limits a layer. If it's before the layer's earliest, the find's least age is added.
+
+If no dating fits, there are no dates. The message quotes the first `not after` line that's too
+early for its layer, the line that sets that layer's earliest year, and a shortest chain of
+observations between the two:
+
+    layer-cards: the dates clash. At least one of these lines is wrong.
+      finds.txt: line 2: 1 not after 329
+      finds.txt: line 1: find SF1 in 2 made 330 to 335
+      site.txt: line 1: 1 above 2
+
+`date` doesn't go through every pair. It takes about 0.5 s and 80 MB for 50,000 layers with 200,000
+finds.
+
 ## What's proved, checked and tested
 
-The proofs begin with the observations once they've been read, and end with the text of the cards.
-src/sequence.stet defines the pairs that observations imply. The proofs rely on the claims of Stet's
-own libraries, and don't say that a run finishes: that a good site does get its cards is only
-tested.
+The proofs begin with the observations and the evidence once they've been read. They end with the
+text of the cards, and with the dates before they're put into words. src/sequence.stet defines the
+pairs that observations imply, and src/dating.stet a dating that fits. The proofs rely on the claims
+of Stet's own libraries, and don't say that a run finishes: that a good site does get its cards or
+its dates is only tested.
 
 Proved, of any cards that are given out:
 - Their slots imply exactly the earlier-and-later pairs that the observations do, and make the same
@@ -86,6 +130,14 @@ Proved, of any cards that are given out:
 - The text has an 80-column line for each card, with every slot in its own columns. No two layers
   have the same name, or names that are twins. Telling which names are twins is only tested.
 
+Proved of `date`, which also rests on the checks of the grouping:
+- No dating that fits the observations and the evidence falls outside the years of a layer or a
+  find, or makes a find younger than its least age. Each of those years and ages is reached by a
+  dating that fits.
+- A layer's year comes from the first line that sets it. A layer or a find only lacks a year if no
+  line gives it one.
+- The dates are refused as clashing exactly when no dating fits.
+
 Also proved:
 - The pairs that the old reader's answer is checked against, and that `compare` starts from, are
   exactly those that the observations imply.
@@ -94,11 +146,11 @@ Also proved:
   rests on a check, on every run, that its steps join up. Listing it by line is only tested.
 - A site with no layers gets no further than being read, and the cards that are saved are never
   empty.
-- A run that's refused, or that compares, saves nothing. Once the cards are ready, and before they're
-  saved, `--out` is checked not to be the observations file, and not to be an ordinary file that
-  holds anything but cards. Recognizing the observations after a rename, and telling a card file, a
-  device or a pipe from any other file, are only tested. A file that's put there during the check or
-  the save itself may not be noticed.
+- A run that's refused, or that compares or dates, saves nothing. Once the cards are ready, and
+  before they're saved, `--out` is checked not to be the observations file, and not to be an
+  ordinary file that holds anything but cards. Recognizing the observations after a rename, and
+  telling a card file, a device or a pipe from any other file, are only tested. A file that's put
+  there during the check or the save itself may not be noticed.
 
 Checked on every run, before any card is given out. It's proved that these checks are made:
 - The grouping puts the layers in an order that fits every observation, so no circle gets through.
@@ -108,8 +160,14 @@ Checked on every run, before any card is given out. It's proved that these check
 
 Only tested: reading the observations, the filing order of names, which of several links between two
 groups stays, finding circles and choosing which to list, the counts and lists of `compare`, exit
-codes, writing the text out (through simulated crashes), and all the Python.
+codes, writing the text out (through simulated crashes), and all the Python. For `date`, so are
+reading the evidence, turning BC years into numbers and back, the words and order of the listing,
+and which lines and observations a clash quotes.
 
 Reading, grouping, circles, the pairs, the whole card file and the whole comparison are tested
 against a plain model, on generated sites of up to 140 layers with full cards and names of up to
 eight characters. test/large.py runs the built program on sites of 10,000 layers.
+
+The listing of dates and the message for a clash are tested against a plain model on those generated
+sites too, and the years against every possible dating of three layers. test/large_dates.py runs the
+built program on 50,000 layers with 200,000 finds.
