@@ -1,7 +1,11 @@
 # Notes
 
 ## Open questions
-None.
+- Is it right that a layer's `not after` year doesn't limit an intrusive find? The ticket has such a
+  find "dated like any other find", and any other's last year is capped at its layer's latest. But
+  it may have got in long afterwards, so the cap would break rule 9: in a floor that's not after
+  410, an undated penny would be `made 410 or earlier`, and one of 1912 `made 1912 to 410`. Rule 9
+  is kept, so they're `undated, intrusive` and `made 1912, intrusive`.
 
 ## Rules that must always hold
 1. The old reader gets exactly the earlier-and-later pairs from my cards that my observations imply.
@@ -18,6 +22,8 @@ None.
 9. No dating that fits my observations and evidence falls outside the years that I'm given, and each
    of those years is reached by one that fits.
 10. I'm told that the dates clash exactly when no dating fits.
+11. Adding an intrusive find changes nothing that I'm told of any layer's years or of any other find.
+12. Evidence with no find marked gets the same dates and clashes as before finds could be marked.
 
 ## Other rules
 - A card has 80 columns, with three slots for above, three for below and two for same as. Its above
@@ -58,3 +64,8 @@ None.
 - Of several mistakes on an evidence line that fits a form, an unknown layer is reported first.
 - A find's least age doesn't count a year 0, and has no commas.
 - A clash quotes each line with single spaces and without its comment.
+- An intrusive find got in no earlier than its layer was laid, and any time after. So it has a least
+  age like any other find, and its last year is only its own.
+- A line with `intrusive` where its layer should be fits no form, as no layer has so long a name.
+- An intrusive find's line is counted like any other, so adding one renumbers the lines after it, in
+  brackets too.
