@@ -21,7 +21,7 @@ type End = earliest | latest
 // The limit that a clue puts on its own layer.
 fn End.year_in(self, clue: Clue) -> Year? {
   match clue.fact {
-    :find(find) if self is :earliest => find.made?.first
+    :find(find) if self is :earliest and not find.is_intrusive => find.made?.first
     :not_before(year) if self is :earliest => year
     :not_after(year) if self is :latest => year
     else => none
@@ -169,12 +169,15 @@ pub data FindDates { first: Year?, last: Year?, least_age: Int }
 pub fn date_find(find: Find, window: Window) -> FindDates {
   // Leaving a year out would be exact too, so that's only done if nothing gives it.
   claim (result.first is none) == (find.made is none)
-  claim (result.last is none) == (find.made is none and window.latest is none)
+  claim (result.last is none)
+    == (find.made is none and (find.is_intrusive or window.latest is none))
 
-  made = find.made else return FindDates { first: none, last: window.latest?.year, least_age: 0 }
+  // The last year in which it can have been buried.
+  latest = if find.is_intrusive { none } else { window.latest?.year }
+  made = find.made else return FindDates { first: none, last: latest, least_age: 0 }
   FindDates {
     first: made.first,
-    last: if window.latest is some(limit) { min(made.last, limit.year) } else { made.last },
+    last: if latest is some(year) { min(made.last, year) } else { made.last },
     least_age: if window.earliest is some(limit) { max(limit.year - made.last, 0) } else { 0 },
   }
 }
@@ -193,7 +196,7 @@ pub spec fn are_exact(windows: [Window], site: Site, clues: [Clue]) -> Bool {
           found = date_find(find, windows[clue.layer])
           (if found.first is some(year) { is_least(year, :made(at), site, clues) })
             and (if found.last is some(year) { is_most(year, :made(at), site, clues) })
-            and is_least(found.least_age, :age(at, clue.layer), site, clues)
+            and is_least(found.least_age, :age(at), site, clues)
         }
     }
 }

@@ -32,15 +32,29 @@ test "a clash is at the first line that's too early, and not the earliest" {
   expect windows_of("1 above 2", file) fails Clash { not_after: 2, not_before: 4 }
 }
 
+test "an intrusive find may have been made after its layer's latest year" {
+  window = Window {
+    earliest: Limit { year: 330, source: 0 },
+    latest: Limit { year: 410, source: 1 },
+  }
+
+  (first, last, least_age) = each((1912, 1912, 0), (400, 450, 0), (300, 320, 10))
+  expect date_find(Find { name: "", made: Span { first, last }, is_intrusive: true }, window)
+    == FindDates { first, last, least_age }
+  expect date_find(Find { name: "", made: none, is_intrusive: true }, window)
+    == FindDates { first: none, last: none, least_age: 0 }
+}
+
 // A few clues about three layers, with years from -1 to 2.
 fn draw_clues(edit rng: random.Rng) -> List<Clue> {
   List.filled_by(rng.below(6), index => {
     first = rng.between(-1, 2)
+    is_intrusive = rng.below(3) == 0
     facts: List<Fact> = [
       :not_before(first),
       :not_after(first),
-      :find(Find { name: "", made: none }),
-      :find(Find { name: "", made: Span { first, last: rng.between(first, 2) } }),
+      :find(Find { name: "", made: none, is_intrusive }),
+      :find(Find { name: "", made: Span { first, last: rng.between(first, 2) }, is_intrusive }),
     ]
     Clue { line: index + 1, text: "", layer: rng.below(3), fact: facts[rng.below(4)] }
   })
@@ -60,14 +74,21 @@ fn all_datings(notes: [digs.Note], clues: [Clue]) -> List<List<Int>> {
     is_in_order and clues.all(clue => match clue.fact {
       :not_before(year) => laid[clue.layer] >= year
       :not_after(year) => laid[clue.layer] <= year
-      :find(find) => not years_made(find, laid[clue.layer]).is_empty()
+      :find(find) => not histories(find, laid[clue.layer]).is_empty()
     })
   })
 }
 
-fn years_made(find: Find, buried: Int) -> List<Int> {
+// Each (made, buried) pair of years that a find can have, if its layer was laid in this one.
+fn histories(find: Find, laid: Int) -> List<(Int, Int)> {
   span = find.made else Span { first: -2, last: 3 }
-  [-2, -1, 0, 1, 2, 3].filter(year => span.first <= year <= span.last and year <= buried)
+  last_burial = if find.is_intrusive { 3 } else { laid }
+  var pairs = List<(Int, Int)>()
+  for buried in laid..=last_burial {
+    for made in span.first..=min(span.last, buried) { pairs.push((made, buried)) }
+  }
+
+  pairs
 }
 
 test "the years are the extremes of all the datings that fit, and clash if none does" (seed: u32) {
@@ -92,9 +113,9 @@ test "the years are the extremes of all the datings that fit, and clash if none 
     :find(find) = clue.fact else continue
     var made = List<Int>(), ages = List<Int>()
     for laid in datings {
-      for year in years_made(find, laid[clue.layer]) {
+      for (year, buried) in histories(find, laid[clue.layer]) {
         made.push(year)
-        ages.push(laid[clue.layer] - year)
+        ages.push(buried - year)
       }
     }
 

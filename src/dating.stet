@@ -4,24 +4,27 @@ import ./evidence { Clue }
 import ./sequence { keeps_order }
 import ./site { Layer, Site }
 
-// A year for each layer, and one for each clue, which only matters if that's a find. Unlike the
+// A year for each layer, and two for each clue, which only matter if that's a find. Unlike the
 // years that can be written, these have no limit.
-pub spec data Dating { laid: List<Int>, made: List<Int> }
+pub spec data Dating { laid: List<Int>, made: List<Int>, buried: List<Int> }
 
-spec fn agrees(clue: Clue, laid: Int, made: Int) -> Bool {
+spec fn agrees(clue: Clue, laid: Int, made: Int, buried: Int) -> Bool {
   match clue.fact {
     :not_before(year) => laid >= year
     :not_after(year) => laid <= year
-    :find(find) => made <= laid and if find.made is some(span) { span.first <= made <= span.last }
+    :find(find) => (if find.is_intrusive { buried >= laid } else { buried == laid })
+      and made <= buried
+      and if find.made is some(span) { span.first <= made <= span.last }
   }
 }
 
 pub spec fn Dating.fits(self, site: Site, clues: [Clue]) -> Bool {
   @laid.size == site.names.size
     and @made.size == clues.size
+    and @buried.size == clues.size
     and keeps_order(site.observations, @laid)
     and every at, clue in clues {
-      clue.layer < @laid.size and agrees(clue, @laid[clue.layer], @made[at])
+      clue.layer < @laid.size and agrees(clue, @laid[clue.layer], @made[at], @buried[at])
     }
 }
 
@@ -30,13 +33,13 @@ pub spec fn can_be_dated(site: Site, clues: [Clue]) -> Bool {
 }
 
 // The year in which a layer was laid or a find was made, or a find's age when it was buried.
-pub type Figure = laid(Layer) | made(find: Size) | age(find: Size, Layer)
+pub type Figure = laid(Layer) | made(find: Size) | age(find: Size)
 
 pub spec fn Dating.value_of(self, figure: Figure) -> Int? {
   match figure {
     :laid(layer) => @laid.get(layer)
     :made(find) => @made.get(find)
-    :age(find, layer) => (try @laid.get(layer)) - (try @made.get(find))
+    :age(find) => (try @buried.get(find)) - (try @made.get(find))
   }
 }
 

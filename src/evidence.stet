@@ -5,7 +5,10 @@ import ./site { Layer, Name, Site, layers_by_name }
 import ./years { Year }
 
 pub data Span { first: Year, last: Year } where first <= last
-pub data Find { name: Text, made: Span? }
+
+// An intrusive find got in after its layer was laid, in the same year or in any later one.
+pub data Find { name: Text, made: Span?, is_intrusive: Bool = false }
+
 pub type Fact = find(Find) | not_before(Year) | not_after(Year)
 
 // One line of the evidence. `text` has its words, for quoting.

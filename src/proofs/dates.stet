@@ -7,20 +7,25 @@ spec fn is_too_early(clue: Clue, earliest: [Limit?]) -> Bool {
     and year < limit.year
 }
 
-// The first or last year in which a find that was buried in this year can have been made.
-spec fn End.year_made(self, clue: Clue, buried: Int) -> Int {
-  :find(find) = clue.fact else return buried
-  span = find.made else return buried
-  if self is :earliest { span.first } else { min(span.last, buried) }
+// The first or last year in which a find can have been made, if its layer was laid in this one.
+spec fn End.year_made(self, clue: Clue, laid: Int) -> Int {
+  :find(find) = clue.fact else return laid
+  span = find.made else return laid
+  if self is :earliest { return span.first }
+  if find.is_intrusive { span.last } else { min(span.last, laid) }
 }
 
 // Lays each layer at its limit, or else in the year `otherwise`, and has every find made at one end
-// of its years.
+// of its years and buried as soon as it can be.
 spec fn dating_at(limits: [Limit?], otherwise: Int, clues: [Clue], finds: End) -> Dating {
   laid = limits.map(found => if found is some(limit) { Int(limit.year) } else { otherwise })
   Dating {
     laid,
     made: clues.map(clue => finds.year_made(clue, laid.get(clue.layer) else otherwise)),
+    buried: clues.map(clue => {
+      year = laid.get(clue.layer) else otherwise
+      max(year, finds.year_made(clue, year))
+    }),
   }
 }
 
