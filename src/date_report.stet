@@ -53,7 +53,8 @@ pub fn listing(site: Site, clues: [Clue], windows: [Window]) -> Text {
   for clue in clues {
     :find(find) = clue.fact else continue
     found = date_find(find, windows[clue.layer])
-    entries[clue.layer].add("  {find.name}: {describe_find(found)}\n")
+    mark = if find.is_intrusive { ", intrusive" } else { "" }
+    entries[clue.layer].add("  {find.name}: {describe_find(found)}{mark}\n")
   }
 
   entries.join("")

@@ -25,8 +25,9 @@ pub data BadClue { line: Int, text: Text, mistake: Mistake }
 
 pub fn BadClue.message(self) -> Text {
   reason = match @mistake {
-    :no_form => "expected find NAME in LAYER [made YEAR [to YEAR]], LAYER not before YEAR"
-      + ", or LAYER not after YEAR. A year is one to six digits, the first not 0"
+    :no_form => "expected find NAME in LAYER [made YEAR [to YEAR]] [intrusive]"
+      + ", LAYER not before YEAR, or LAYER not after YEAR"
+      + ". A year is one to six digits, the first not 0"
       + ", and then BC if it's BC{code_note("line", @text)}"
     :unknown_layer(word, some(twin)) =>
       "the observations have no layer \"{word}\". It may be another spelling of \"{twin}\""
@@ -61,11 +62,12 @@ fn parse_fact(words: [Str], layer_named: fn(Str) -> Layer fails Mistake) -> (Fac
     [layer, "not", "before", ..] => (:not_before(parse_year(words[3..])), layer_named(layer))
     [layer, "not", "after", ..] => (:not_after(parse_year(words[3..])), layer_named(layer))
     ["find", name, "in", layer_name, ..] => {
-      range = parse_made(words[4..])
+      is_intrusive = words[4..].last() == "intrusive"
+      range = parse_made(if is_intrusive { words[4..words.size - 1] } else { words[4..] })
       layer = layer_named(layer_name)
-      (first, last) = range else return (:find(Find { name, made: none }), layer)
+      (first, last) = range else return (:find(Find { name, made: none, is_intrusive }), layer)
       if first > last { fail Mistake.backwards }
-      (:find(Find { name, made: Span { first, last } }), layer)
+      (:find(Find { name, made: Span { first, last }, is_intrusive }), layer)
     }
     else => fail Mistake.no_form
   }
@@ -82,6 +84,7 @@ pub fn parse(file: Str, site: Site) -> List<Clue> {
     text = words.join(" ")
     if not words.is_empty() {
       (fact, layer) = parse_fact(words, word => {
+        if word == "intrusive" { fail Mistake.no_form }  // It's too long to be a layer's name.
         layers.get(word) else fail Mistake.unknown_layer(word, site.twin_of(word))
       }) catch mistake {
         fail BadClue { line, text, mistake }

@@ -46,12 +46,30 @@ test "a line after a Unicode line break isn't lost in the comment before it" {
 }
 
 test "a find's name is any word" {
-  name = each("2026.14.103", "-", "fibule-é", "SF#1", "in", "made", "to", "BC", "1")
+  name = each("2026.14.103", "-", "fibule-é", "SF#1", "in", "made", "to", "BC", "1", "intrusive")
   expect read("find {name}\x0cin 1 made 5")[0].fact == find(name, 5, 5)
 }
 
-const no_form = "line 2: expected find NAME in LAYER [made YEAR [to YEAR]], LAYER not before YEAR"
-  + ", or LAYER not after YEAR. A year is one to six digits, the first not 0"
+test "any find's line may end with the word intrusive" {
+  name = each("SF1", "intrusive")
+  (years, made) = each<(Str, Span?)>(
+    ("", none),
+    (" made 1912", Span { first: 1912, last: 1912 }),
+    (" made 55 BC", Span { first: -54, last: -54 }),
+    (" made 55 BC to 14", Span { first: -54, last: 14 }),
+  )
+  (ending, is_intrusive) = each(
+    (" intrusive", true),
+    ("\tintrusive  # a burrow", true),
+    ("", false),
+    (" #intrusive", false),
+  )
+  expect read("find {name} in 1{years}{ending}")[0].fact == :find(Find { name, made, is_intrusive })
+}
+
+const no_form = "line 2: expected find NAME in LAYER [made YEAR [to YEAR]] [intrusive]"
+  + ", LAYER not before YEAR, or LAYER not after YEAR"
+  + ". A year is one to six digits, the first not 0"
   + ", and then BC if it's BC"
 
 test "any other line is refused" {
@@ -61,6 +79,37 @@ test "any other line is refused" {
   ranges = ["", "to", "5 to", "to 5", "5 6", "5-6", "5 to 6 to 7", "5 to 0"]
   for line in limits[..] + bad_years + finds { expect complaint("\n{line}") == no_form }
   for range in ranges { expect complaint("\nfind a in 1 made {range}") == no_form }
+}
+
+test "the word intrusive fits no form anywhere else, twice, or in another spelling" {
+  line = each(
+    "intrusive",
+    "1 not before 5 intrusive",
+    "1 not after 5 BC intrusive",
+    "intrusive not after 5",
+    "intrusive find a in 1",
+    "find a intrusive in 1",
+    "find a in intrusive",
+    "find a in intrusive made 5",
+    "find a in 1 intrusive made 5",
+    "find a in 1 made intrusive",
+    "find a in 1 made 5 intrusive BC",
+    "find a in 1 made 5 intrusive to 6",
+    "find a in 1 made 5 to intrusive",
+    "find a in 1 intrusive intrusive",
+    "find a in 1 made 5 intrusive intrusive",
+    "find a in 1 Intrusive",
+    "find a in 1 made 5 INTRUSIVE",
+    "find a in 1 intrusive#burrow",
+  )
+  expect complaint("\n{line}") == no_form
+}
+
+test "a marked line is refused for the same mistakes as any other" {
+  first = "find a in 1{each("", " intrusive")}\n"
+  line = each("find b in 7", "find b in 1 made 6 to 5", "find b in 1 made 0", "find a in A1")
+  expect complaint("{first}{line} intrusive").starts_with("line 2: ")
+  expect complaint("{first}{line} intrusive") == complaint("find a in 1\n{line}")
 }
 
 test "a line that fits no form gets the code of its first character outside ASCII" {

@@ -536,3 +536,119 @@ test "observations are refused just as write refuses them, whatever the evidence
     expect run_command("date missing finds.txt") == run_command("write missing")
   })
 }
+
+test "an intrusive find is listed in its place, and dates no layer" with scenarios {
+  finds = """
+    find SF1 in 10 made 330 to 335
+    find SF7 in 10 made 1912 intrusive
+    find SF8 in 10 made 55 BC to 14 intrusive
+    find SF9 in 10 intrusive
+    find SF2 in 1 made 1200 to 1350
+    """
+  expected = """
+    1: not before 1200 (SF2 in 1)
+      SF2: made 1200 to 1350
+    10: not before 330 (SF1 in 10)
+      SF1: made 330 to 335
+      SF7: made 1912, intrusive
+      SF8: made 55 BC to 14, at least 316 years old when buried, intrusive
+      SF9: undated, intrusive
+    20: undated
+    """
+  with_tool(() => {
+    expect run_date("1 above 10\n10 above 20\n", "{finds}\n")
+      == CommandResult { stdout: "{expected}\n" }
+  })
+}
+
+test "layers with only intrusive finds are undated" with scenarios {
+  finds = "find pipe in 102 made 1660 to 1680\tintrusive  # a burrow\r\n"
+    + "find flint in 2 made 2500 BC intrusive"
+  expected = """
+    1: undated
+    2: undated
+      flint: made 2500 BC, intrusive
+    102: undated
+      pipe: made 1660 to 1680, intrusive
+    """
+  with_tool(() => {
+    expect run_date("1 above 2\n2 same as 102\n", finds) == CommandResult { stdout: "{expected}\n" }
+  })
+}
+
+test "an intrusive find isn't named in brackets, even if it's first with the year" with scenarios {
+  finds = "find A in 2 made 330 intrusive\nfind B in 2 made 330\n"
+    + "3 not after 100\nfind C in 3 made 43 to 120\n"
+  expected = """
+    1: not before 330 (B in 2)
+    2: not before 330 (B in 2)
+      A: made 330, intrusive
+      B: made 330
+    3: not before 43 (C in 3), not after 100 (line 3)
+      C: made 43 to 100
+    """
+  with_tool(() => {
+    expect run_date("1 above 2\n2 above 3\n", finds) == CommandResult { stdout: "{expected}\n" }
+  })
+}
+
+test "a layer's latest year neither clashes with an intrusive find nor limits it" with scenarios {
+  finds = """
+    10 not after 410
+    find SF7 in 10 made 1912 intrusive
+    find SF8 in 20 made 400 to 450 intrusive
+    find SF9 in 10 intrusive
+    """
+  expected = """
+    10: not after 410 (line 1)
+      SF7: made 1912, intrusive
+      SF9: undated, intrusive
+    20: not after 410 (line 1)
+      SF8: made 400 to 450, intrusive
+    """
+  with_tool(() => {
+    expect run_date("10 above 20\n", finds) == CommandResult { stdout: "{expected}\n" }
+  })
+}
+
+test "the word intrusive marks nothing as a find's name or in a comment" with scenarios {
+  expected = """
+    1: not before 70 (SF1 in 1)
+      SF1: made 70
+    2: not before 50 (intrusive in 2)
+      intrusive: made 50
+    """
+  with_tool(() => {
+    expect run_date(
+      "1 above 2\n",
+      "find intrusive in 2 made 50\nfind SF1 in 1 made 70 # intrusive\n",
+    ) == CommandResult { stdout: "{expected}\n" }
+  })
+}
+
+test "an intrusive find doesn't hide another's clash" with scenarios {
+  finds = "find SF1 in 1 made 1912 intrusive\n2 not after 329\nfind SF2 in 3 made 330 to 335\n"
+  message = """
+    the dates clash. At least one of these lines is wrong.
+      finds.txt: line 2: 2 not after 329
+      finds.txt: line 3: find SF2 in 3 made 330 to 335
+      site.txt: line 2: 2 above 3
+    """
+  with_tool(() => {
+    expect run_date("1 above 2\n2 above 3\n", finds) == refusal(1, message)
+  })
+}
+
+test "a misplaced mark is refused, and so is a marked find's name used again" with scenarios {
+  no_form = "line 1: expected find NAME in LAYER [made YEAR [to YEAR]] [intrusive]"
+    + ", LAYER not before YEAR, or LAYER not after YEAR"
+    + ". A year is one to six digits, the first not 0, and then BC if it's BC"
+  with_tool(() => {
+    for finds in ["2 not before 300 intrusive\n", "find SF1 in 2 intrusive made 1912\n"] {
+      expect run_date("1 above 2\n", finds) == refusal(2, "finds.txt: {no_form}")
+    }
+
+    expect run_date("1 above 2\n", "find SF1 in 2 made 1912 intrusive\nfind SF1 in 1\n")
+      == refusal(2, "finds.txt: line 2: there's already a find \"SF1\", on line 1")
+  })
+}
