@@ -29,6 +29,19 @@ test "the whole listing is the model's" (seed: u32) {
   expect report(register.dig.file(), register.file()) == register.listing()
 }
 
+test "the whole listing is the model's with intrusive finds too" (seed: u32) {
+  register = Register.draw(seed, 0).with_intrusions(seed)
+  expect report(register.dig.file(), register.file()) == register.listing()
+}
+
+test "intrusive finds add their own lines, and change no other date or clash" (seed: u32) {
+  register = Register.draw(seed, each(0, 8))
+  observations = register.dig.file()
+  marked = report(observations, register.with_intrusions(seed).file())
+  expect marked.lines().filter(line => not line.ends_with(", intrusive"))
+    == report(observations, register.file()).lines()
+}
+
 const heading = "the dates clash. At least one of these lines is wrong."
 
 test "a clash within one layer needs no observations" {

@@ -5,8 +5,16 @@ import ./digs { Dig, Known }
 
 pub type Kind = find | plain_find | not_before | not_after
 
-// Only a dated find uses `last`.
-pub data Record { line: Int, kind: Kind, layer: Size, year: Int, last: Int }
+// Only a dated find uses `last`, and only a find is intrusive.
+pub data Record {
+  line: Int,
+  kind: Kind,
+  layer: Size,
+  year: Int,
+  last: Int,
+  is_intrusive: Bool = false,
+}
+
 pub data Register { dig: Dig, known: Known, records: List<Record> }
 
 // Evidence that fits the site, apart from `slips` records whose years are drawn at random.
@@ -33,6 +41,27 @@ pub fn Register.draw(seed: u32, slips: Size) -> Register {
   Register { dig, known, records }
 }
 
+// The same evidence, with intrusive finds on some of its blank lines. Each has the years of a
+// record from anywhere in the site, so it often ties with a layer's year or falls outside it.
+pub fn Register.with_intrusions(self, seed: u32) -> Register {
+  var rng = random.stream(seed, 3), records = List<Record>()
+  for record in @records {
+    if rng.below(2) == 0 {
+      records.push(Record {
+        ..@records[rng.below(@records.size)],
+        line: record.line - 1,
+        kind: if rng.below(4) == 0 { :plain_find } else { :find },
+        layer: rng.below(@dig.names.size),
+        is_intrusive: true,
+      })
+    }
+
+    records.push(record)
+  }
+
+  Register { ..self, records }
+}
+
 fn without_zero(year: Int) -> Int {
   if year > 0 { year } else { year - 1 }
 }
@@ -43,19 +72,24 @@ fn written(year: Int) -> Text {
 
 pub fn Register.line(self, record: Record) -> Text {
   (name, year) = (@dig.names[record.layer], written(record.year))
+  mark = if record.is_intrusive { " intrusive" } else { "" }
   match record.kind {
-    :find => "find SF{record.line} in {name} made {year} to {written(record.last)}"
-    :plain_find => "find SF{record.line} in {name}"
+    :find => "find SF{record.line} in {name} made {year} to {written(record.last)}{mark}"
+    :plain_find => "find SF{record.line} in {name}{mark}"
     :not_before => "{name} not before {year}"
     :not_after => "{name} not after {year}"
   }
 }
 
-pub fn Register.file(self) -> Text { @records.map(record => "\n{@line(record)}\n").join("") }
+pub fn Register.file(self) -> Text {
+  var lines: List<Text> = List.filled(@records.last()?.line else 0, "\n")
+  for record in @records { lines[record.line - 1] = "{@line(record)}\n" }
+  lines.join("")
+}
 
 pub fn Register.sets_earliest(self, layer: Size) -> Record? {
   found = @records
-    .filter(each => each.kind is :find | :not_before)
+    .filter(each => each.kind is :find | :not_before and not each.is_intrusive)
     .filter(each => @known.same[layer][each.layer] or @known.later[layer][each.layer])
   year = try found.map(each => each.year).max()
   found.first_where(each => each.year == year)
@@ -111,7 +145,10 @@ pub fn Register.listing(self) -> Text {
     })
 
     for each in @records {
-      if each.layer == layer and each.kind is :find | :plain_find {
+      if each.layer != layer { continue }
+      if each.is_intrusive {
+        text.add("  SF{each.line}: {find_dates(each, earliest?.year, none)}, intrusive\n")
+      } else if each.kind is :find | :plain_find {
         text.add("  SF{each.line}: {find_dates(each, earliest?.year, latest?.year)}\n")
       }
     }
@@ -125,4 +162,18 @@ test "drawn evidence gets every kind of date" {
   for part in ["undated", "or earlier", " 1 year ", "000 years ", "BC to 1", "), not after"] {
     expect text.count(part) >= 5
   }
+}
+
+test "drawn intrusive finds are undated, old when buried, or later than their layers" {
+  drawn = List.filled_by(10, seed => Register.draw(u32(seed), 0).with_intrusions(u32(seed)))
+  text = drawn.map(register => register.listing()).join("")
+  expect text.count("undated, intrusive") >= 5 and text.count("buried, intrusive") >= 5
+  too_late = drawn.sum(register => register.records.count(each => {
+    each.is_intrusive
+      and each.kind is :find
+      and register.sets_latest(each.layer) is some(limit)
+      and limit.year < each.year
+  }))
+
+  expect too_late >= 5
 }

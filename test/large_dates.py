@@ -35,6 +35,13 @@ fan = [line for n in numbers[1:-1] for line in [f"{LAYERS} above {n}", f"{n} abo
 for observations in [chain, shortcuts, group, fan]:
     assert run(observations, evidence) == expected
 
+# A penny in every layer, each later than the whole site, changes no other line.
+pennies = [f"find {n}p in {n} made 1912 intrusive" for n in numbers]
+listing = run(chain, evidence + pennies)
+assert listing[5::6] == [f"  {n}p: made 1912, intrusive" for n in numbers]
+del listing[5::6]
+assert listing == expected
+
 # A reader that stops early has lost some of the output.
 with subprocess.Popen(COMMAND, stdout=subprocess.PIPE, stderr=subprocess.DEVNULL) as process:
     process.stdout.readline()
