@@ -90,6 +90,15 @@ spec fn End.is_carried(self, limits: [Limit?], site: Site, clues: [Clue]) -> Boo
     }
 }
 
+spec fn End.limits_in(self, windows: [Window]) -> [Limit?] {
+  windows.map(window => if self is :earliest { window.earliest } else { window.latest })
+}
+
+spec fn are_carried(windows: [Window], site: Site, clues: [Clue]) -> Bool {
+  End.earliest.is_carried(End.earliest.limits_in(windows), site, clues)
+    and End.latest.is_carried(End.latest.limits_in(windows), site, clues)
+}
+
 // Returns each layer's limit.
 fn carry(end: End, site: Site, groups: [Size], clues: [Clue]) -> List<Limit?> {
   require groups.all(group => group < groups.size), clues.all(clue => clue.layer < groups.size)
@@ -134,10 +143,7 @@ fn carry(end: End, site: Site, groups: [Size], clues: [Clue]) -> List<Limit?> {
 // Returns each layer's window. `groups` is what `group_layers` made of the site.
 pub fn date_layers(site: Site, groups: [Size], clues: [Clue]) -> List<Window> {
   proved require groups.size == site.names.size, is_grouping(site.observations, groups)
-  claim if succeeds {
-    End.earliest.is_carried(result.map(window => window.earliest), site, clues)
-      and End.latest.is_carried(result.map(window => window.latest), site, clues)
-  }
+  claim if succeeds { are_carried(result, site, clues) }
 
   // **No dating that fits falls outside these years, and each is reached by one that fits.**
   claim if succeeds { are_exact(result, site, clues) }
@@ -199,4 +205,81 @@ pub spec fn are_exact(windows: [Window], site: Site, clues: [Clue]) -> Bool {
             and is_least(found.least_age, :age(at), site, clues)
         }
     }
+}
+
+// A clue's position once another has been put in at `added`.
+spec fn moved(source: Int, added: Int) -> Int {
+  if source < added { source } else { source + 1 }
+}
+
+// Whether `more` is the same evidence with an intrusive find at `added`. Line numbers may differ.
+spec fn adds_intrusive_find(clues: [Clue], more: [Clue], added: Size, site: Site) -> Bool {
+  more.size == clues.size + 1
+    and added < more.size
+    and more[added].fact is :find(find)
+    and find.is_intrusive
+    and more[added].layer < site.names.size
+    and every at, clue in clues {
+      other = more[moved(at, added)]
+      other.layer == clue.layer and other.fact == clue.fact
+    }
+}
+
+// Whether both are unknown, or have the same year from the same clue.
+spec fn is_same_limit(before: Limit?, after: Limit?, added: Size) -> Bool {
+  limit = before else return after is none
+  after is some(other) and other.year == limit.year and other.source == moved(limit.source, added)
+}
+
+// **Adding an intrusive find changes no layer's years, nor the clues that set them, nor the dates
+// of any other find.** `date_layers` claims `are_carried` of every answer that it gives.
+pub proof fn an_intrusive_find_changes_no_dates(
+  site: Site,
+  clues: [Clue],
+  more: [Clue],
+  added: Size,
+  before: [Window],
+  after: [Window],
+) {
+  require adds_intrusive_find(clues, more, added, site)
+  require are_carried(before, site, clues), are_carried(after, site, more)
+  claim after.size == before.size
+  claim every layer, window in before {
+    is_same_limit(window.earliest, after[layer].earliest, added)
+      and is_same_limit(window.latest, after[layer].latest, added)
+  } by {
+    limit_stays(:earliest, site, clues, more, added, before, after, layer)
+    limit_stays(:latest, site, clues, more, added, before, after, layer)
+  }
+
+  claim every clue in clues {
+    if clue.fact is :find(find) {
+      date_find(find, after[clue.layer]) == date_find(find, before[clue.layer])
+    }
+  }
+}
+
+// **Adding an intrusive find neither causes a clash nor hides one.**
+pub proof fn an_intrusive_find_changes_no_clash(
+  site: Site,
+  clues: [Clue],
+  more: [Clue],
+  added: Size,
+) {
+  require adds_intrusive_find(clues, more, added, site)
+  claim can_be_dated(site, more) == can_be_dated(site, clues)
+
+  prove every at, other in more {
+    at == added
+      or (other.layer == clues[moved_back(at, added)].layer
+        and other.fact == clues[moved_back(at, added)].fact)
+  }
+
+  prove every dating: Dating {
+    if dating.fits(site, clues) { with_find(dating, more[added], added).fits(site, more) }
+  }
+
+  prove every dating: Dating {
+    if dating.fits(site, more) { without_find(dating, added).fits(site, clues) }
+  }
 }
