@@ -106,13 +106,10 @@ proof fn limit_stays(
   claim is_same_limit(end.limits_in(before)[layer], end.limits_in(after)[layer], added)
 
   if end.limits_in(before)[layer] is some(limit) {
-    prove end.is_founded(limit, layer, site, clues)
     limits_reach(end, end.limits_in(after), site, more, moved(limit.source, added), layer)
   }
 
   if end.limits_in(after)[layer] is some(limit) {
-    prove end.is_founded(limit, layer, site, more)
-    prove limit.source != added
     limits_reach(end, end.limits_in(before), site, clues, moved_back(limit.source, added), layer)
   }
 }
