@@ -79,6 +79,7 @@ forms are:
     find SF1 in 10 made 330 to 335
     find SF2 in 10 made 55 BC
     find SF3 in 10
+    find SF7 in 10 made 1912 intrusive
     10 not before 300
     10 not after 410
 
@@ -87,9 +88,9 @@ A find's name is any word. The first line that fits no form, has a range that ru
 find's name again or names a layer that the observations don't is refused, with exit code 2.
 
 A layer was laid in the same year as its equivalents, no earlier than the layers below it, and no
-earlier than its finds were made. So `not before` years and finds' first years are carried up the
-sequence, and `not after` years down it. `date` lists the layers in filing order, each with its own
-finds in the file's order:
+earlier than its finds were made (except intrusive ones, below). So `not before` years and finds'
+first years are carried up the sequence, and `not after` years down it. `date` lists the layers in
+filing order, each with its own finds in the file's order:
 
     10: not before 330 (SF1 in 10), not after 410 (line 5)
       SF1: made 330 to 335
@@ -99,6 +100,15 @@ finds in the file's order:
 The brackets give the first find or line that sets the year. An unknown half is left out, and a layer
 or a find with neither is `undated`. A find's last year is capped at its layer's latest, and never
 limits a layer. If it's before the layer's earliest, the find's least age is added.
+
+Any find's line may end with `intrusive`, once and in small letters, if the find got in after its
+layer was laid, in the same year or long afterwards. Such a find sets no layer's year and causes no
+clash. It's listed in its place, with any least age, but its layer's latest year doesn't cap it. In
+the same layer:
+
+      SF7: made 1912, intrusive
+      SF8: made 55 BC to 14, at least 316 years old when buried, intrusive
+      SF9: undated, intrusive
 
 If no dating fits, there are no dates. The message quotes the first `not after` line that's too
 early for its layer, the line that sets that layer's earliest year, and a shortest chain of
@@ -137,6 +147,8 @@ Proved of `date`, which also rests on the checks of the grouping:
 - A layer's year comes from the first line that sets it. A layer or a find only lacks a year if no
   line gives it one.
 - The dates are refused as clashing exactly when no dating fits.
+- Adding an intrusive find anywhere in the evidence changes no layer's years, nor which finds or
+  lines set them, nor any other find's years or least age. It neither causes a clash nor hides one.
 
 Also proved:
 - The pairs that the old reader's answer is checked against, and that `compare` starts from, are
@@ -161,13 +173,16 @@ Checked on every run, before any card is given out. It's proved that these check
 Only tested: reading the observations, the filing order of names, which of several links between two
 groups stays, finding circles and choosing which to list, the counts and lists of `compare`, exit
 codes, writing the text out (through simulated crashes), and all the Python. For `date`, so are
-reading the evidence, turning BC years into numbers and back, the words and order of the listing,
-and which lines and observations a clash quotes.
+reading the evidence and its `intrusive` marks, turning BC years into numbers and back, the words
+and order of the listing, and which lines and observations a clash quotes.
 
 Reading, grouping, circles, the pairs, the whole card file and the whole comparison are tested
 against a plain model, on generated sites of up to 140 layers with full cards and names of up to
 eight characters. test/large.py runs the built program on sites of 10,000 layers.
 
 The listing of dates and the message for a clash are tested against a plain model on those generated
-sites too, and the years against every possible dating of three layers. test/large_dates.py runs the
-built program on 50,000 layers with 200,000 finds.
+sites too, and the years against every possible dating of three layers. On the generated sites,
+adding intrusive finds is tested to change no other line of the listing or of a clash. That unmarked
+evidence gets what it did before there were marks is only tested, against the model.
+test/large_dates.py runs the built program on 50,000 layers with 200,000 finds, and with 50,000
+intrusive ones added.
