@@ -125,14 +125,16 @@ finds.
 ## What's proved, checked and tested
 
 The proofs begin with the observations and the evidence once they've been read. They end with the
-text of the cards, and with the dates before they're put into words. src/sequence.stet defines the
-pairs that observations imply, and src/dating.stet a dating that fits. The proofs rely on the claims
-of Stet's own libraries, and don't say that a run finishes: that a good site does get its cards or
-its dates is only tested.
+text of the cards, and with the dates as they're worked out, before they're listed. They rely on
+Stet's own libraries, and on two checks of the grouping that every run makes (below). They don't say
+that a run finishes: that a good site does get its cards or its dates is only tested.
+
+A dating gives a year to every layer and find, and fits if it agrees with all the observations and
+evidence. src/dating.stet defines that, and src/sequence.stet the pairs that observations imply.
 
 Proved, of any cards that are given out:
 - Their slots imply exactly the earlier-and-later pairs that the observations do, and make the same
-  layers equivalent. This rests on the checks of the grouping, below.
+  layers equivalent.
 - Every above link has its matching below link, and a same as link has one slot at each end too.
 - Every above or below link was observed, isn't implied by the others, and has one slot at each end.
 - Every layer has a card. A continuation card is never empty, and only holds links that had no slot
@@ -140,41 +142,43 @@ Proved, of any cards that are given out:
 - The text has an 80-column line for each card, with every slot in its own columns. No two layers
   have the same name, or names that are twins. Telling which names are twins is only tested.
 
-Proved of `date`, which also rests on the checks of the grouping:
-- No dating that fits the observations and the evidence falls outside the years of a layer or a
-  find, or makes a find younger than its least age. Each of those years and ages is reached by a
-  dating that fits.
+Proved of the dates that are worked out:
+- No dating that fits falls outside the years of a layer or a find, or makes a find younger than its
+  least age. Each of those years and ages is reached by some dating that fits.
 - A layer's year comes from the first line that sets it. A layer or a find only lacks a year if no
   line gives it one.
 - The dates are refused as clashing exactly when no dating fits.
 - Adding an intrusive find anywhere in the evidence changes no layer's years, nor which finds or
   lines set them, nor any other find's years or least age. It neither causes a clash nor hides one.
 
+The listing of those dates is only tested: that it dates each find by its own layer, leaves no year
+out and names the right find or line in brackets, as well as its words and order.
+
 Also proved:
 - The pairs that the old reader's answer is checked against, and that `compare` starts from, are
   exactly those that the observations imply.
-- A site is only refused as circular if no dating of its layers makes all its observations true.
-  Each circle that's found is made of the site's own observations, and can't be dated either. That
-  rests on a check, on every run, that its steps join up. Listing it by line is only tested.
-- A site with no layers gets no further than being read, and the cards that are saved are never
-  empty.
-- A run that's refused, or that compares or dates, saves nothing. Once the cards are ready, and
-  before they're saved, `--out` is checked not to be the observations file, and not to be an
-  ordinary file that holds anything but cards. Recognizing the observations after a rename, and
+- A site is only refused as circular if no order of its layers makes all its observations true.
+- Each circle that's found is made of the site's own observations, and they can't all be true. That
+  its steps join up is checked on every run. Listing it by line is only tested.
+- A site with no layers gets no cards, comparison or dates, so no run saves an empty set of cards.
+- A run that's refused, or that compares or dates, saves nothing.
+- `--out` is checked after the cards are ready and before they're saved, so that it replaces neither
+  the observations nor a file that isn't cards. Recognizing the observations after a rename, and
   telling a card file, a device or a pipe from any other file, are only tested. A file that's put
-  there during the check or the save itself may not be noticed.
+  there during the check or the save may be replaced unnoticed.
 
-Checked on every run, before any card is given out. It's proved that these checks are made:
+Checked on every run, before any card is given out. `date` makes the first two checks too. It's
+proved that they're made:
 - The grouping puts the layers in an order that fits every observation, so no circle gets through.
 - Layers share a group only if they were observed to be the same, directly or through others.
 - The old reader recovers from the finished text exactly the pairs that the observations imply.
   Turning its answer into pairs of the site's layers is only tested.
 
-Only tested: reading the observations, the filing order of names, which of several links between two
-groups stays, finding circles and choosing which to list, the counts and lists of `compare`, exit
-codes, writing the text out (through simulated crashes), and all the Python. For `date`, so are
-reading the evidence and its `intrusive` marks, turning BC years into numbers and back, the words
-and order of the listing, and which lines and observations a clash quotes.
+Also only tested: reading the observations, the filing order of names, which of several links
+between two groups stays, finding circles and choosing which to list, the counts and lists of
+`compare`, exit codes, writing the text out (through simulated crashes), and all the Python. For
+`date`, so are reading the evidence and its `intrusive` marks, turning BC years into numbers and
+back, and which lines and observations a clash quotes.
 
 Reading, grouping, circles, the pairs, the whole card file and the whole comparison are tested
 against a plain model, on generated sites of up to 140 layers with full cards and names of up to
