@@ -177,9 +177,32 @@ test "another trench's observations aren't overwritten" with scenarios {
   })
 }
 
-test "a card file from Windows is replaced, even with no ending on its last line" with scenarios {
+test "a finds register of 80-column lines isn't overwritten" with scenarios {
+  register = each(
+    "SF1     10      Bronze coin of Constantine, box 4".pad_end(80) + "\n",
+    "SF1     10".pad_end(80) + "\n" + "SF2     10".pad_end(72) + "nail    \n",
+  )
   with_tool(() => {
-    write_file("cards.txt", pair_cards.trim_suffix("\n").replace("\n", "\r\n"))
+    write_file("site.txt", "3 above 4\n")
+    write_file("register.txt", register)
+    expect run_command("write site.txt --out register.txt") == not_a_card_file("register.txt")
+    expect read_file("register.txt") == register
+  })
+}
+
+test "a card file from Windows is replaced, even with no ending on its last line" with scenarios {
+  old_cards = each<List<Text>>(pair_cards.lines().map(card => "{card}"), [
+    "10      1       11      12      fossé                           LONGNAME",
+    "10      2       14",
+    "11      1                               10",
+    "12      1                               10",
+    "14      1                               10",
+    "fossé   1                               10",
+    "LONGNAME1                                                       10",
+    "30      1",
+  ])
+  with_tool(() => {
+    write_file("cards.txt", old_cards.map(card => card.pad_end(80)).join("\r\n"))
     write_file("b.txt", "3 above 4\n")
     expect run_command("write b.txt --out cards.txt") == CommandResult {}
     expect read_file("cards.txt")
