@@ -17,7 +17,8 @@
    its slots have run out.
 6. A refused run leaves my card file as it was, no run leaves it half written, and `--out` never
    overwrites my observations.
-7. `--out` never replaces a file that holds anything but cards.
+7. `--out` never replaces a file that holds anything but cards, and never takes a file that either
+   writer made for anything else.
 8. No card file that I'm given has two spellings of one name in it.
 9. No dating that fits my observations and evidence falls outside the years that I'm given, and each
    of those years is reached by one that fits.

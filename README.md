@@ -17,9 +17,13 @@ and the folder tmp/main.foreign, which has to stay beside it.
 
 `--out` only replaces an ordinary file if it's empty or a card file. In a card file every line has 80
 characters, with one word in columns 1 to 8 and a whole number in columns 9 to 16, each starting in
-its first column and padded with spaces. Lines end in LF or CR LF, and the last needs no ending. Any
-other file is left as it was, with exit code 2, or 3 if it can't be read. Devices and pipes are
-written to, and never read.
+its first column and padded with spaces. Each of the eight slots after them is all spaces, or exactly
+the same as columns 1 to 8 of some line in the file. Lines end in LF or CR LF, and the last needs no
+ending. Any other file is left as it was, with exit code 2, or 3 if it can't be read. Devices and
+pipes are written to, and never read.
+
+Every file that either writer makes passes, but not one that names a layer whose cards are lost. Any
+file that passes is replaced, even another trench's cards.
 
 `compare` runs both writers, and has the old reader read the cards of each:
 

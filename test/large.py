@@ -84,13 +84,15 @@ def save_over_old_file():
     return subprocess.run([os.environ["PROGRAM"], "write", "site", "--out", "old"]).returncode
 
 
-# A large card file is replaced, but not if there's a note at its very end.
-for note, exit_code in [("", 0), ("1 above 2\n", 2)]:
-    old_text = "".join(f"{n:<8}{1:<72}\n" for n in range(10 * LAYERS)) + note
+# A large card file is replaced, but not if there's a note at its very end, or if it has lost the
+# last card, which only the first one names.
+last = 10 * LAYERS
+old_cards = "".join(f"{n:<8}{1:<8}{(n - 1) % (last + 1):<64}\n" for n in range(last + 1))
+for old_text, exit_code in [(old_cards, 0), (old_cards + "1 above 2\n", 2), (old_cards[:-81], 2)]:
     with open("old", "w") as file:
         file.write(old_text)
     assert save_over_old_file() == exit_code
-    assert os.path.getsize("old") == (len(old_text) if note else 2 * 81)
+    assert os.path.getsize("old") == (len(old_text) if exit_code else 2 * 81)
 
 # A file that's too large for memory is refused without being read whole. It takes no disk space.
 os.truncate("old", 0)
