@@ -675,3 +675,52 @@ test "a misplaced mark is refused, and so is a marked find's name used again" wi
       == refusal(2, "finds.txt: line 2: there's already a find \"SF1\", on line 1")
   })
 }
+
+fn number_message(line: Int, word: Str) -> Text {
+  "line {line}: \"{word}\" could be a number or a comment."
+    + " Drop the #, or put a space after it for a comment"
+}
+
+test "a layer written with # doesn't hide its observation" with scenarios {
+  with_tool(() => {
+    expected = refusal(2, number_message(2, "#12"))
+    expect run_date("1 above 12\n#12 above #13\n13 above 14\n", "") == expected
+    for command in ["write site.txt", "write site.txt --out cards", "compare site.txt"] {
+      expect run_command(command) == expected
+    }
+
+    expect read_file("cards") == last_weeks_cards
+  })
+}
+
+test "a number written with # doesn't hide the rest of a find's line" with scenarios {
+  with_tool(() => {
+    expect run_date("1 above 2\n", "find SF7 in 2 made 1912 #14 intrusive\n")
+      == refusal(2, "finds.txt: {number_message(1, "#14")}")
+  })
+}
+
+test "other comments, and finds' names that only look alike, are read" with scenarios {
+  finds = """
+    find SF#1 in 2 made 330 # see #14
+    find SF1.2 in 2 #A12
+    find SF1.20 in 1 made 300 # 14
+    find 02 in 1
+    find fibule-é in 1
+    find fibule-É in 1 intrusive
+    """
+  expected = """
+    1: not before 330 (SF#1 in 2)
+      SF1.20: made 300, at least 30 years old when buried
+      02: undated
+      fibule-é: undated
+      fibule-É: undated, intrusive
+    2: not before 330 (SF#1 in 2)
+      SF#1: made 330
+      SF1.2: undated
+    """
+  with_tool(() => {
+    expect run_date("# 2 above 1\n##12\n1 above 2 #note\n#\n", "{finds}\n")
+      == CommandResult { stdout: "{expected}\n" }
+  })
+}
