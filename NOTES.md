@@ -1,6 +1,10 @@
 # Notes
 
 ## Open questions
+- Should `#12` also be refused after a line break that isn't LF or CR, inside a comment? An editor may
+  show `# note`, U+2028, `#12 above #13` as two lines, and the second is dropped without a warning.
+  It's still read as one comment, since only the `#` that starts a comment was to be checked, and
+  rule 12 gives way to nothing else.
 - Is it right that a layer's `not after` year doesn't limit an intrusive find? The ticket has such a
   find "dated like any other find", and any other's last year is capped at its layer's latest. But
   it may have got in long afterwards, so the cap would break rule 9: in a floor that's not after
@@ -24,7 +28,8 @@
    of those years is reached by one that fits.
 10. I'm told that the dates clash exactly when no dating fits.
 11. Adding an intrusive find changes nothing that I'm told of any layer's years or of any other find.
-12. Evidence with no find marked gets the same dates and clashes as before finds could be marked.
+12. Evidence with no find marked gets the same dates and clashes as before finds could be marked,
+    unless it or the observations have a number written with `#` where a comment would start.
 
 ## Other rules
 - A card has 80 columns, with three slots for above, three for below and two for same as. Its above
@@ -37,7 +42,8 @@
 - If a bad name has characters outside ASCII, the message gives the first one's code, as `U+FEFF`.
   So does the message for a layer in the evidence that the observations don't name.
 - In either file, if a line fits no form and has a character outside ASCII before any comment, the
-  message gives the first one's code, whatever else is wrong with the line.
+  message gives the first one's code, whatever else is wrong with the line, except a number written
+  with `#`.
 - A comment is refused if it has any other line break (vertical tab, form feed, NEL, U+2028 or
   U+2029) with more text after it, unless that text begins with `#` too.
 - A layer that's above itself, or above one that it's the same as, is a circle.

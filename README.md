@@ -58,6 +58,11 @@ The upper layer is the later one. A word that begins with `#` starts a comment. 
 one to eight of `A-Z a-z 0-9 . - _ /`, and begins and ends with a letter or a digit. Every command
 refuses a file that names no layer.
 
+If the `#` that would start a line's comment has a digit (0 to 9) straight after it, as in
+`#12 above #13`, the line is refused, before any other mistake on it. Drop the `#`, or put a space
+after it for a comment. `# 12`, `##12` and `# see #14` are comments. `#A12` starts a comment too, so
+it hides the rest of its line without a warning.
+
 Two names are twins if they match once capitals are ignored and the leading zeros of each run of
 digits are dropped, as `7` and `007` do, or `A1` and `a01`, but not `1.2` and `1.20`. They could be
 one layer or two, so the line where the second spelling first appears is refused. Comments don't

@@ -20,6 +20,7 @@ pub type Mistake =
   | backwards
   | name_used(Text, first_line: Int)
   | hidden_line
+  | number_or_comment(Text)
 
 pub data BadClue { line: Int, text: Text, mistake: Mistake }
 
@@ -36,6 +37,7 @@ pub fn BadClue.message(self) -> Text {
     :backwards => "the range of years runs backwards"
     :name_used(name, first_line) => "there's already a find \"{name}\", on line {first_line}"
     :hidden_line => "the comment goes on past a line break that isn't LF or CR"
+    :number_or_comment(word) => lines.number_message(word)
   }
 
   "line {@line}: {printf.replace_control_chars(reason)}"
@@ -82,6 +84,10 @@ pub fn parse(file: Str, site: Site) -> List<Clue> {
     (content, comment) = lines.cut_comment(whole_line)
     words = content.words().list()
     text = words.join(" ")
+    if lines.number_at_start(comment) is some(word) {
+      fail BadClue { line, text, mistake: :number_or_comment(word) }
+    }
+
     if not words.is_empty() {
       (fact, layer) = parse_fact(words, word => {
         if word == "intrusive" { fail Mistake.no_form }  // It's too long to be a layer's name.

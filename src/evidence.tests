@@ -75,7 +75,7 @@ const no_form = "line 2: expected find NAME in LAYER [made YEAR [to YEAR]] [intr
 test "any other line is refused" {
   limits = ["1", "1 above 007", "1 not", "1 not after", "1 not in 5", "1 Not after 5"]
   bad_years = ["1 not after 0", "1 not before 5 to 6", "1 not before 05 # é", "9 not after 5 AD"]
-  finds = ["find", "find a in", "find in 1", "find a b in 1", "find #1 in 1", "find a in 1 from 5"]
+  finds = ["find", "find a in", "find in 1", "find a b in 1", "find #a in 1", "find a in 1 from 5"]
   ranges = ["", "to", "5 to", "to 5", "5 6", "5-6", "5 to 6 to 7", "5 to 0"]
   for line in limits[..] + bad_years + finds { expect complaint("\n{line}") == no_form }
   for range in ranges { expect complaint("\nfind a in 1 made {range}") == no_form }

@@ -1,4 +1,5 @@
 // The line ends, spacing and comments of the files that the registrar writes.
+import printf
 
 const spaces = ascii_set(" \t\x0c")  // These are what `words` splits a line at.
 
@@ -12,6 +13,17 @@ pub fn cut_comment(line: Str) -> (Str, Str) {
   }
 
   (line, "")
+}
+
+// The comment's first word, if that's like #12. There's no telling whether it was meant as a
+// number.
+pub fn number_at_start(comment: Str) -> Str? {
+  if comment.get(1) is some(c) and c.is_digit() { comment.words().first() } else { none }
+}
+
+pub fn number_message(word: Str) -> Text {
+  "\"{printf.replace_control_chars(word)}\" could be a number or a comment."
+    + " Drop the #, or put a space after it for a comment"
 }
 
 // Editors may show Unicode's other line breaks as the end of a line, but the old writer doesn't

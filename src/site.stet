@@ -42,6 +42,7 @@ pub type Mistake =
   | odd_character(code: Text)  // The line isn't an observation, and this may be why.
   | bad_name(Text)
   | hidden_line
+  | number_or_comment(Text)
   | twin(Name, Spelling)
 
 pub data BadLine { line: Int, mistake: Mistake }
@@ -63,6 +64,7 @@ pub fn BadLine.message(self) -> Text {
       "line {@line}: \"{printf.replace_control_chars(word)}\" {cause}can't go on a card: {rule}"
     }
     :hidden_line => "line {@line}: the comment goes on past a line break that isn't LF or CR"
+    :number_or_comment(word) => "line {@line}: {lines.number_message(word)}"
     :twin(name, first) => "line {@line}: \"{name}\" may be another spelling of \"{first.name}\""
       + ", which first appears on line {first.line}"
   }
@@ -79,14 +81,18 @@ fn relation_in(words: [Str]) -> Relation? {
 
 // Returns none for a line that's blank or only a comment.
 fn parse_entry(line: Int, text: Str) -> Entry? {
-  (content, _) = lines.cut_comment(text)
+  (content, comment) = lines.cut_comment(text)
+  if lines.number_at_start(comment) is some(word) {
+    fail BadLine { line, mistake: :number_or_comment(word) }
+  }
+
   words = content.words().list()
   found = relation_in(words)
   if words.size > 1 and found is none and lines.odd_code(content) is some(code) {
     fail BadLine { line, mistake: :odd_character(code) }
   }
 
-  if text.cut('#') is (_, some(comment)) and lines.hides_a_line(comment) {
+  if text.cut('#') is (_, some(rest)) and lines.hides_a_line(rest) {
     fail BadLine { line, mistake: :hidden_line }
   }
 

@@ -51,7 +51,7 @@ test "numbers are filed by value, and capitals before small letters" {
 }
 
 test "a line that isn't an observation is refused" {
-  line = each("1 2", "1 above", "1 over 2", "1 same 2", "1 above 2 3", "1 above #2")
+  line = each("1 2", "1 above", "1 over 2", "1 same 2", "1 above 2 3", "1 above #A2")
   expect Site.parse("1\n{line}") fails BadLine { line: 2, mistake: :not_an_observation }
 }
 
