@@ -724,3 +724,11 @@ test "other comments, and finds' names that only look alike, are read" with scen
       == CommandResult { stdout: "{expected}\n" }
   })
 }
+
+test "a second spelling of a find is refused" with scenarios {
+  message = "finds.txt: line 2: the find \"sf01\" may be another spelling of \"SF1\", on line 1"
+  with_tool(() => {
+    expect run_date("1 above 2\n", "find SF1 in 2 made 330\nfind sf01 in 1 made 330 intrusive\n")
+      == refusal(2, message)
+  })
+}
