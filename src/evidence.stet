@@ -1,7 +1,7 @@
 // A site's finds, and what else is known of its layers' years, as read from an evidence file.
 import printf
 import ./lines
-import ./site { Layer, Name, Site, layers_by_name }
+import ./site { Layer, Name, Site, layers_by_name, twin_key }
 import ./years { Year }
 
 pub data Span { first: Year, last: Year } where first <= last
@@ -75,8 +75,20 @@ fn parse_fact(words: [Str], layer_named: fn(Str) -> Layer fails Mistake) -> (Fac
   }
 }
 
+pub spec fn has_no_twin_finds(clues: [Clue]) -> Bool {
+  every j, clue in clues {
+    every i in 0..j {
+      if clues[i].fact is :find(first) and clue.fact is :find(second) {
+        twin_key(first.name) != twin_key(second.name)
+      }
+    }
+  }
+}
+
 // Returns the clues in the file's order.
 pub fn parse(file: Str, site: Site) -> List<Clue> {
+  claim if succeeds { has_no_twin_finds(result) }
+
   layers = layers_by_name(site.names)
   var clues = List<Clue>(), first_lines = Map<Text, Int>()
   for index, whole_line in lines.with_plain_ends(file).lines() {

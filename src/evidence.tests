@@ -1,3 +1,6 @@
+import random
+import ./model { plain_spelling }
+
 fn read(text: Str) -> List<Clue> { parse(text, Site.parse("1 above 007\nA1\nfind\nnot")) }
 
 // What's said of the first bad line, or nothing if the text is read.
@@ -131,6 +134,54 @@ test "a range can't run backwards" {
 test "a find's name can't be used again, though its twin can" {
   expect complaint("\nfind SF1 in 1\nfind sf01 in 1\nfind SF1 in {each("1", "A1 made 5")}")
     == "line 4: there's already a find \"SF1\", on line 2"
+}
+
+fn twin_message(line: Int, name: Str, first_line: Int, first: Str) -> Text {
+  "line {line}: the find \"{name}\" may be another spelling of \"{first}\", on line {first_line}"
+}
+
+test "finds are twins just if they differ only in the capitals A to Z and leading zeros" {
+  long = "9".repeat(30)
+  for (first, name) in [
+    ("SF1", "sf01"),
+    ("0", "00"),
+    ("é#7Z", "é#007z"),
+    (long[..], "0{long}"[..]),
+  ] {
+    expect complaint("find {first} in 1\nfind {name} in 1") == twin_message(2, name, 1, first)
+  }
+
+  others = [("1.2", "1.20"), ("A", "A0"), ("é", "É"), ("[", "\{"), ("١", "0١"), ("é", "Ã©")]
+  for (first, name) in others {
+    expect complaint("find {first} in 1\nfind {name} in 1") == ""
+  }
+}
+
+test "evidence is refused at the first find whose name or its twin was used" (seed: u32) {
+  parts = ["0", "0", "1", "7", "a", "A", "é", "É", "."]
+  var rng = random.new(seed), text = "", seen = List<(Text, Int)>(), expected = ""
+  for line in 1..=rng.between(1, 16) {
+    if rng.chance(0.2) {
+      text.add(["\n", "# find a in 1\n", "A1 not after 5\n"][rng.below(3)])
+      continue
+    }
+
+    name = List.filled_by(rng.between(1, 3), _ => parts[rng.below(parts.size)]).join("")
+    text.add("find {name} in {["1", "007", "A1"][rng.below(3)]}")
+    text.add(["\n", " made 5\n", " intrusive\n", " made 5 intrusive\n"][rng.below(4)])
+    twin = seen.first_where(((other, _)) => plain_spelling(other) == plain_spelling(name))
+    if expected == "" and twin is some((first, first_line)) {
+      expected = if first == name {
+        "line {line}: there's already a find \"{name}\", on line {first_line}"
+      } else {
+        twin_message(line, name, first_line, first)
+      }
+    }
+
+    seen.push((name, line))
+  }
+
+  expect complaint(text) == expected
 }
 
 test "a layer that the observations don't name is refused, with its twin if it has one" {

@@ -8,7 +8,7 @@ import ./comparison
 import ./date_report
 import ./dates
 import ./dating { can_be_dated }
-import ./evidence { Clue }
+import ./evidence { Clue, has_no_twin_finds }
 import ./groups { Contradiction, group_layers }
 import ./old_programs { OldPrograms }
 import ./order { Order, Unreadable }
@@ -28,6 +28,9 @@ claim before save_cards(cards, _) {
 
 // **No card file has two spellings of one name in it.**
 claim before save_cards(cards, _) { has_no_twins(cards.site.names) }
+
+// **No listing of dates has two spellings of one find's name in it.**
+claim before date_report.listing(_, clues, _) { has_no_twin_finds(clues) }
 
 // **No run empties the card file.**
 claim before save_cards(cards, _) { not cards.text.is_empty() }

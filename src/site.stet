@@ -120,7 +120,7 @@ fn filing_key(name: Name) -> Text {
 
 // The name without its capitals and leading zeros, which is the same for twins. A run of digits
 // keeps its last one, so A0 isn't a twin of A.
-fn twin_key(name: Str) -> Text {
+pub fn twin_key(name: Str) -> Text {
   var key = "", is_in_number = false
   for at, c in name.bytes {
     is_before_digit = name.get(at + 1) is some(next) and next.is_digit()

@@ -1,5 +1,6 @@
 import random
 import ./digs { Dig }
+import ./model { plain_spelling }
 
 fn quoted(text: Str) -> List<Text> {
   site = Site.parse(text)
@@ -99,23 +100,6 @@ test "wherever a name stands, it's read just if it begins and ends with a letter
       }
     }
   }
-}
-
-// A name in capitals, with each run of digits written as its value. This calls none of the real
-// code.
-fn plain_spelling(name: Str) -> Text {
-  var plain = "", digits = ""
-  for c in "{name} ".upper_ascii().chars {
-    if c is '0'..='9' {
-      digits.push_char(c)
-    } else {
-      if digits.to_int() is some(value) { plain.add("{value}") }
-      digits.clear()
-      plain.push_char(c)
-    }
-  }
-
-  plain
 }
 
 // What's said of the first bad line, or none if the text is read.
