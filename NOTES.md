@@ -29,7 +29,8 @@
 10. I'm told that the dates clash exactly when no dating fits.
 11. Adding an intrusive find changes nothing that I'm told of any layer's years or of any other find.
 12. Evidence with no find marked gets the same dates and clashes as before finds could be marked,
-    unless it or the observations have a number written with `#` where a comment would start.
+    unless it's refused for twin finds, or either file for a number written with `#`.
+13. No listing of dates has two spellings of one find's name in it.
 
 ## Other rules
 - A card has 80 columns, with three slots for above, three for below and two for same as. Its above
@@ -63,8 +64,7 @@
 - `--out` adds to /dev/stdout, /dev/stderr, /dev/fd/1 and /dev/fd/2 even if the shell has sent them
   to a file. Under any other name, that file is checked like the rest.
 - `date` doesn't open the evidence until the observations have passed.
-- Finds' names are compared exactly, so `SF1` and `sf01` are two finds. A find may have a layer's
-  name, and `#` inside its name starts no comment.
+- A `#` inside a find's name starts no comment.
 - The dates give a find's name just as it was written. Messages replace its control characters.
 - The words of the evidence's forms are in small letters, and `BC` in capitals. `BC` belongs to one
   year, so `100 to 50 BC` runs backwards. A line with a bad year fits no form.

@@ -19,6 +19,7 @@ pub type Mistake =
   | unknown_layer(Text, twin: Name?)
   | backwards
   | name_used(Text, first_line: Int)
+  | twin(Text, first: Text, first_line: Int)
   | hidden_line
   | number_or_comment(Text)
 
@@ -36,6 +37,8 @@ pub fn BadClue.message(self) -> Text {
       "the observations have no layer \"{word}\"{code_note("name", word)}"
     :backwards => "the range of years runs backwards"
     :name_used(name, first_line) => "there's already a find \"{name}\", on line {first_line}"
+    :twin(name, first, first_line) =>
+      "the find \"{name}\" may be another spelling of \"{first}\", on line {first_line}"
     :hidden_line => "the comment goes on past a line break that isn't LF or CR"
     :number_or_comment(word) => lines.number_message(word)
   }
@@ -75,6 +78,19 @@ fn parse_fact(words: [Str], layer_named: fn(Str) -> Layer fails Mistake) -> (Fac
   }
 }
 
+// The finds' names so far, each with its line.
+type FindNames { by_key: Map<Text, (Text, Int)> = Map() }
+
+fn FindNames.add(edit self, name: Str, line: Int) {
+  key = twin_key(name)
+  if @by_key.get(key) is some((first, first_line)) {
+    if first == name { fail Mistake.name_used(name, first_line) }
+    fail Mistake.twin(name, first, first_line)
+  }
+
+  @by_key[key] = (name, line)
+}
+
 pub spec fn has_no_twin_finds(clues: [Clue]) -> Bool {
   every j, clue in clues {
     every i in 0..j {
@@ -90,8 +106,13 @@ pub fn parse(file: Str, site: Site) -> List<Clue> {
   claim if succeeds { has_no_twin_finds(result) }
 
   layers = layers_by_name(site.names)
-  var clues = List<Clue>(), first_lines = Map<Text, Int>()
+  var clues = List<Clue>(), find_names = FindNames {}
   for index, whole_line in lines.with_plain_ends(file).lines() {
+    invariant has_no_twin_finds(clues)
+    invariant every clue in clues {
+      if clue.fact is :find(find) { find_names.by_key.has(twin_key(find.name)) }
+    }
+
     line = index + 1
     (content, comment) = lines.cut_comment(whole_line)
     words = content.words().list()
@@ -109,10 +130,7 @@ pub fn parse(file: Str, site: Site) -> List<Clue> {
       }
 
       if fact is :find(find) {
-        first_line = first_lines.get_or_insert(find.name, line)
-        if first_line != line {
-          fail BadClue { line, text, mistake: :name_used(find.name, first_line) }
-        }
+        find_names.add(find.name, line) catch mistake { fail BadClue { line, text, mistake } }
       }
 
       clues.push(Clue { line, text, layer, fact })

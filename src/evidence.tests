@@ -131,8 +131,8 @@ test "a range can't run backwards" {
   expect complaint("find a in 1 made {range}") == "line 1: the range of years runs backwards"
 }
 
-test "a find's name can't be used again, though its twin can" {
-  expect complaint("\nfind SF1 in 1\nfind sf01 in 1\nfind SF1 in {each("1", "A1 made 5")}")
+test "a find's name can't be used again" {
+  expect complaint("\nfind SF1 in 1\nfind SF10 in 1\nfind SF1 in {each("1", "A1 made 5")}")
     == "line 4: there's already a find \"SF1\", on line 2"
 }
 

@@ -48,8 +48,10 @@ with subprocess.Popen(COMMAND, stdout=subprocess.PIPE, stderr=subprocess.DEVNULL
     process.stdout.close()
     assert process.wait() == 3
 
-# A clash that takes every observation to explain, and a twin on the very last line.
+# A clash that takes every observation to explain, and a layer's or a find's twin on the last line.
 clash = run(chain, evidence + ["find coin in 1 made 411"], exit_code=1)
 assert clash[3:] == [f"  site: line {n}: {n + 1} above {n}" for n in reversed(numbers[:-1])]
 [refusal] = run(chain, evidence + [f"find coin in 0{LAYERS}"], exit_code=2)
 assert f"line {len(evidence) + 1}: " in refusal and refusal.endswith(f'of "{LAYERS}"'), refusal
+[refusal] = run(chain, evidence + [f"find 0{LAYERS}D in 1"], exit_code=2)
+assert f"line {len(evidence) + 1}: " in refusal and refusal.endswith('d", on line 3'), refusal
