@@ -732,3 +732,11 @@ test "a second spelling of a find is refused" with scenarios {
       == refusal(2, message)
   })
 }
+
+test "a find's name can't wipe the screen" with scenarios {
+  message =
+    "finds.txt: line 1: the find's name \"é\u{fffd}[2J\" has the control character U+001B in it"
+  with_tool(() => {
+    expect run_date("1 above 2\n", "find é\x1b[2J in 2 made 330\n") == refusal(2, message)
+  })
+}
