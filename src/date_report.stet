@@ -6,8 +6,15 @@ import ./groups { shortest_chain }
 import ./site { Site }
 import ./years
 
+// Whether it has no control character but its line ends.
+pub spec fn is_plain(text: Str) -> Bool {
+  every c in text.chars { c == '\n' or ' ' <= c <= '~' or c >= '\u{a0}' }
+}
+
 // A year, and the find or the line that sets it.
 fn describe_limit(limit: Limit, site: Site, clues: [Clue]) -> Text {
+  claim is_plain(result)
+
   clue = clues[limit.source]
   source = match clue.fact {
     :find(find) => "{find.name} in {site.names[clue.layer]}"
@@ -18,6 +25,8 @@ fn describe_limit(limit: Limit, site: Site, clues: [Clue]) -> Text {
 }
 
 fn describe_layer(window: Window, site: Site, clues: [Clue]) -> Text {
+  claim is_plain(result)
+
   var halves = List<Text>()
   if window.earliest is some(limit) {
     halves.push("not before {describe_limit(limit, site, clues)}")
@@ -31,6 +40,8 @@ fn describe_layer(window: Window, site: Site, clues: [Clue]) -> Text {
 }
 
 fn describe_find(found: FindDates) -> Text {
+  claim is_plain(result)
+
   last = found.last else return "undated"
   first = found.first else return "made {years.format(last)} or earlier"
   var text = "made {years.format(first)}"
@@ -45,12 +56,18 @@ fn describe_find(found: FindDates) -> Text {
 
 // A line for each layer, with its finds under it.
 pub fn listing(site: Site, clues: [Clue], windows: [Window]) -> Text {
+  claim is_plain(result)
+
   var entries = List<Text>()
   for layer, name in site.names {
+    invariant every entry in entries { is_plain(entry) }
+
     entries.push("{name}: {describe_layer(windows[layer], site, clues)}\n")
   }
 
   for clue in clues {
+    invariant every entry in entries { is_plain(entry) }
+
     :find(find) = clue.fact else continue
     found = date_find(find, windows[clue.layer])
     mark = if find.is_intrusive { ", intrusive" } else { "" }

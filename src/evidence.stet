@@ -6,8 +6,13 @@ import ./years { Year }
 
 pub data Span { first: Year, last: Year } where first <= last
 
+pub fn is_control(c: Char) -> Bool { c is '\0'..='\x1f' | '\x7f'..='\u{9f}' }
+
+// The dates give it just as it was written, so it has nothing that a terminal would act on.
+pub type FindName = Text where it.chars.all(c => not is_control(c))
+
 // An intrusive find got in after its layer was laid, in the same year or in any later one.
-pub data Find { name: Text, made: Span?, is_intrusive: Bool = false }
+pub data Find { name: FindName, made: Span?, is_intrusive: Bool = false }
 
 pub type Fact = find(Find) | not_before(Year) | not_after(Year)
 

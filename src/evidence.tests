@@ -184,6 +184,32 @@ test "evidence is refused at the first find whose name or its twin was used" (se
   expect complaint(text) == expected
 }
 
+test "a find's name is refused just if it has a control character, with the first one's code" (
+  drawn: Char,
+) {
+  characters =
+    List.filled_by(256, code => Char(u8(code))) + ['\u{2028}', '\u{202e}', '\u{feff}', drawn]
+  for c in characters {
+    // These end a word, or start a comment.
+    if c is ' ' | '\t' | '\x0c' | '\n' | '\r' | '#' { continue }
+    code = Int(c)
+    for name in ["{c}", "{c}a", "é{c}", "é{c}a"] {
+      if code <= 0x1f or 0x7f <= code <= 0x9f {
+        ending = "\" has the control character U+00{code.hex(2).upper_ascii()} in it"
+        expect complaint("find {name} in 1").ends_with(ending)
+        expect complaint("find {name}\x07 in 1 made 5 intrusive").ends_with(ending)
+      } else {
+        expect read("find {name} in 1 made 5")[0].fact == find(name, 5, 5)
+      }
+    }
+  }
+}
+
+test "a line's other mistakes come before a twin or a control character" {
+  (name, rest) = (each("A", "\x1b"), each("in 9", "in 1 made 6 to 5", "in 1 made 0"))
+  expect complaint("find a in 1\nfind {name} {rest}") == complaint("\nfind b {rest}")
+}
+
 test "a layer that the observations don't name is refused, with its twin if it has one" {
   line = each("N not before 5", "N not after 5", "find a in N", "find a in N made 6 to 5")
   (name, hint) = each(

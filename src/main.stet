@@ -210,6 +210,13 @@ fn date(observations: cli.File, evidence_file: cli.File) {
     }
   }
 
+  // **It has no control character but its line ends.**
+  claim before io.write_stdout(output) {
+    any date_report.listing(_, _, _) returned text {
+      output == text.bytes and date_report.is_plain(text)
+    }
+  }
+
   site = parse_site(read_observations(open_observations(observations)))
   layer_groups = group_layers(site) catch e { fail Failure(:circular, e.message(site)) }
   clues = read_evidence(evidence_file, site)
