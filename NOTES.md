@@ -29,8 +29,10 @@
 10. I'm told that the dates clash exactly when no dating fits.
 11. Adding an intrusive find changes nothing that I'm told of any layer's years or of any other find.
 12. Evidence with no find marked gets the same dates and clashes as before finds could be marked,
-    unless it's refused for twin finds, or either file for a number written with `#`.
+    unless the run is refused for a number written with `#`, twin finds, or a control character in a
+    find's name.
 13. No listing of dates has two spellings of one find's name in it.
+14. A listing of dates has no control character but its line ends.
 
 ## Other rules
 - A card has 80 columns, with three slots for above, three for below and two for same as. Its above
@@ -65,10 +67,13 @@
   to a file. Under any other name, that file is checked like the rest.
 - `date` doesn't open the evidence until the observations have passed.
 - A `#` inside a find's name starts no comment.
-- The dates give a find's name just as it was written. Messages replace its control characters.
+- The dates give a find's name just as it was written, even with a direction mark, U+2028 or U+2029
+  in it. Messages replace those, and control characters.
 - The words of the evidence's forms are in small letters, and `BC` in capitals. `BC` belongs to one
   year, so `100 to 50 BC` runs backwards. A line with a bad year fits no form.
-- Of several mistakes on an evidence line that fits a form, an unknown layer is reported first.
+- Of several mistakes on an evidence line, the first of these is reported: a number written with
+  `#`, no form, an unknown layer, a backwards range, a bad name for its find, and a line break in
+  its comment.
 - A find's least age doesn't count a year 0, and has no commas.
 - A clash quotes each line with single spaces and without its comment.
 - An intrusive find got in no earlier than its layer was laid, and any time after. So it has a least

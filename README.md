@@ -93,11 +93,13 @@ forms are:
     10 not after 410
 
 A year is one to six digits, the first not 0, and then the word `BC` if it's BC. There's no year 0.
-A find's name is any word. The first line that fits no form, has a range that runs backwards, uses a
-find's name again or names a layer that the observations don't is refused, with exit code 2.
-So is a find whose name is a twin of an earlier find's, as `sf01` is of `SF1`, even if both are in one
-layer or either is intrusive. Only the capitals A to Z are ignored, so `é` and `É` are two finds. A
-find's name may be a twin of a layer's, and is listed as it was spelled.
+The first line that fits no form, names a layer that the observations don't, has a range that runs
+backwards or has a bad name for its find is refused, with exit code 2.
+
+A find's name is any word with no control character (U+0000 to U+001F, or U+007F to U+009F). It
+can't be an earlier find's name, or its twin, as `sf01` is of `SF1`, even if both are in one layer
+or either is intrusive. Only the capitals A to Z are ignored, so `é` and `É` are two finds. A find's
+name may be a twin of a layer's, and is listed as it was spelled.
 
 A layer was laid in the same year as its equivalents, no earlier than the layers below it, and no
 earlier than its finds were made (except intrusive ones, below). So `not before` years and finds'

@@ -45,7 +45,7 @@ test "intrusive finds add their own lines, and change no other date or clash" (s
 const heading = "the dates clash. At least one of these lines is wrong."
 
 test "a clash within one layer needs no observations" {
-  expect report("1 same as 1", "1  not after 1 BC # a guess\nfind \x1b in 1 made 1").lines()
+  expect report("1 same as 1", "1  not after 1 BC # a guess\nfind \u{202e} in 1 made 1").lines()
     == [heading, "  finds: line 1: 1 not after 1 BC", "  finds: line 2: find \u{fffd} in 1 made 1"]
 }
 

@@ -6,7 +6,7 @@ import ./years { Year }
 
 pub data Span { first: Year, last: Year } where first <= last
 
-pub fn is_control(c: Char) -> Bool { c is '\0'..='\x1f' | '\x7f'..='\u{9f}' }
+fn is_control(c: Char) -> Bool { c is '\0'..='\x1f' | '\x7f'..='\u{9f}' }
 
 // The dates give it just as it was written, so it has nothing that a terminal would act on.
 pub type FindName = Text where it.chars.all(c => not is_control(c))
@@ -23,6 +23,7 @@ pub type Mistake =
   | no_form
   | unknown_layer(Text, twin: Name?)
   | backwards
+  | control_character(name: Text, Char)
   | name_used(Text, first_line: Int)
   | twin(Text, first: Text, first_line: Int)
   | hidden_line
@@ -41,6 +42,8 @@ pub fn BadClue.message(self) -> Text {
     :unknown_layer(word, none) =>
       "the observations have no layer \"{word}\"{code_note("name", word)}"
     :backwards => "the range of years runs backwards"
+    :control_character(name, c) =>
+      "the find's name \"{name}\" has the control character {lines.code_of(c)} in it"
     :name_used(name, first_line) => "there's already a find \"{name}\", on line {first_line}"
     :twin(name, first, first_line) =>
       "the find \"{name}\" may be another spelling of \"{first}\", on line {first_line}"
@@ -54,6 +57,11 @@ pub fn BadClue.message(self) -> Text {
 fn code_note(noun: Str, text: Str) -> Text {
   code = lines.odd_code(text) else return ""
   ". The {noun} has {code} in it"
+}
+
+fn parse_name(word: Str) -> FindName {
+  if word.chars.first_where(is_control) is some(c) { fail Mistake.control_character(word, c) }
+  word
 }
 
 fn parse_year(words: [Str]) -> Year { years.parse(words) else fail Mistake.no_form }
@@ -75,9 +83,9 @@ fn parse_fact(words: [Str], layer_named: fn(Str) -> Layer fails Mistake) -> (Fac
       is_intrusive = words[4..].last() == "intrusive"
       range = parse_made(if is_intrusive { words[4..words.size - 1] } else { words[4..] })
       layer = layer_named(layer_name)
-      (first, last) = range else return (:find(Find { name, made: none, is_intrusive }), layer)
-      if first > last { fail Mistake.backwards }
-      (:find(Find { name, made: Span { first, last }, is_intrusive }), layer)
+      if range is some((first, last)) and first > last { fail Mistake.backwards }
+      made = range.map(((first, last)) => Span { first, last })
+      (:find(Find { name: parse_name(name), made, is_intrusive }), layer)
     }
     else => fail Mistake.no_form
   }

@@ -48,7 +48,7 @@ test "a line after a Unicode line break isn't lost in the comment before it" {
   expect complaint(line) == "line 1: the comment goes on past a line break that isn't LF or CR"
 }
 
-test "a find's name is any word" {
+test "a find's name is any word with no control character" {
   name = each("2026.14.103", "-", "fibule-é", "SF#1", "in", "made", "to", "BC", "1", "intrusive")
   expect read("find {name}\x0cin 1 made 5")[0].fact == find(name, 5, 5)
 }

@@ -41,8 +41,7 @@ pub fn hides_a_line(comment: Str) -> Bool {
   false
 }
 
+pub fn code_of(c: Char) -> Text { "U+{Int(c).hex(4).upper_ascii()}" }
+
 // The code of the first character outside ASCII, which may be invisible or look just like a letter.
-pub fn odd_code(text: Str) -> Text? {
-  c = try text.chars.first_where(each => Int(each) > 127)
-  "U+{Int(c).hex(4).upper_ascii()}"
-}
+pub fn odd_code(text: Str) -> Text? { code_of(try text.chars.first_where(each => Int(each) > 127)) }
