@@ -5,11 +5,6 @@
   show `# note`, U+2028, `#12 above #13` as two lines, and the second is dropped without a warning.
   It's still read as one comment, since only the `#` that starts a comment was to be checked, and
   rule 12 gives way to nothing else.
-- Is it right that a layer's `not after` year doesn't limit an intrusive find? The ticket has such a
-  find "dated like any other find", and any other's last year is capped at its layer's latest. But
-  it may have got in long afterwards, so the cap would break rule 9: in a floor that's not after
-  410, an undated penny would be `made 410 or earlier`, and one of 1912 `made 1912 to 410`. Rule 9
-  is kept, so they're `undated, intrusive` and `made 1912, intrusive`.
 
 ## Rules that must always hold
 1. The old reader gets exactly the earlier-and-later pairs from my cards that my observations imply.
@@ -33,6 +28,7 @@
     find's name.
 13. No listing of dates has two spellings of one find's name in it.
 14. A listing of dates has no control character but its line ends.
+15. A layer's `not after` year doesn't limit an intrusive find.
 
 ## Other rules
 - A card has 80 columns, with three slots for above, three for below and two for same as. Its above

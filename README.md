@@ -164,6 +164,7 @@ Proved of the dates that are worked out:
 - The dates are refused as clashing exactly when no dating fits.
 - Adding an intrusive find anywhere in the evidence changes no layer's years, nor which finds or
   lines set them, nor any other find's years or least age. It neither causes a clash nor hides one.
+- A layer's `not after` year doesn't limit an intrusive find, whose last year is only its own.
 
 The listing of those dates is only tested: that it dates each find by its own layer, leaves no year
 out and names the right find or line in brackets, as well as its words and order.

@@ -178,6 +178,9 @@ pub fn date_find(find: Find, window: Window) -> FindDates {
   claim (result.last is none)
     == (find.made is none and (find.is_intrusive or window.latest is none))
 
+  // **A layer's `not after` year doesn't limit an intrusive find.**
+  claim if find.is_intrusive { result.last == find.made?.last }
+
   // The last year in which it can have been buried.
   latest = if find.is_intrusive { none } else { window.latest?.year }
   made = find.made else return FindDates { first: none, last: latest, least_age: 0 }
