@@ -1,10 +1,10 @@
 # Notes
 
 ## Open questions
-- Should `#12` also be refused after a line break that isn't LF or CR, inside a comment? An editor may
-  show `# note`, U+2028, `#12 above #13` as two lines, and the second is dropped without a warning.
-  It's still read as one comment, since only the `#` that starts a comment was to be checked, and
-  rule 12 gives way to nothing else.
+- Should `#12` also be refused after a line break that isn't LF or CR, inside a comment? An editor
+  may show `# note`, U+2028, `#12 above #13` as two lines, and the second is dropped without a
+  warning. It's still read as one comment, since only the `#` that starts a comment was to be
+  checked, and rule 12 gives way to nothing else.
 
 ## Rules that must always hold
 1. The old reader gets exactly the earlier-and-later pairs from my cards that my observations imply.

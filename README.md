@@ -15,12 +15,12 @@ and the folder tmp/main.foreign, which has to stay beside it.
     tmp/main compare examples/trench.txt
     tmp/main date examples/trench.txt examples/finds.txt     # prints the dates
 
-`--out` only replaces an ordinary file if it's empty or a card file. In a card file every line has 80
-characters, with one word in columns 1 to 8 and a whole number in columns 9 to 16, each starting in
-its first column and padded with spaces. Each of the eight slots after them is all spaces, or exactly
-the same as columns 1 to 8 of some line in the file. Lines end in LF or CR LF, and the last needs no
-ending. Any other file is left as it was, with exit code 2, or 3 if it can't be read. Devices and
-pipes are written to, and never read.
+`--out` only replaces an ordinary file if it's empty or a card file. In a card file every line has
+80 characters, with one word in columns 1 to 8 and a whole number in columns 9 to 16, each starting
+in its first column and padded with spaces. Each of the eight slots after them is all spaces, or
+exactly the same as columns 1 to 8 of some line in the file. Lines end in LF or CR LF, and the last
+needs no ending. Any other file is left as it was, with exit code 2, or 3 if it can't be read.
+Devices and pipes are written to, and never read.
 
 Every file that either writer makes passes, but not one that names a layer whose cards are lost. Any
 file that passes is replaced, even another trench's cards.
@@ -133,15 +133,16 @@ observations between the two:
       finds.txt: line 1: find SF1 in 2 made 330 to 335
       site.txt: line 1: 1 above 2
 
-`date` doesn't go through every pair. It takes about 0.5 s and 80 MB for 50,000 layers with 200,000
+`date` doesn't go through every pair. It takes about 0.5 s and 90 MB for 50,000 layers with 200,000
 finds.
 
 ## What's proved, checked and tested
 
 The proofs begin with the observations and the evidence once they've been read. They end with the
-text of the cards, and with the dates as they're worked out, before they're listed. They rely on
-Stet's own libraries, and on two checks of the grouping that every run makes (below). They don't say
-that a run finishes: that a good site does get its cards or its dates is only tested.
+text of the cards, and with the dates as they're worked out, before they're listed. Two rules about
+finds' names and control characters reach the listing too. The proofs rely on Stet's own libraries,
+and on two checks of the grouping that every run makes (below). They don't say that a run finishes:
+that a good site does get its cards or its dates is only tested.
 
 A dating gives a year to every layer and find, and fits if it agrees with all the observations and
 evidence. src/dating.stet defines that, and src/sequence.stet the pairs that observations imply.
@@ -166,7 +167,13 @@ Proved of the dates that are worked out:
   lines set them, nor any other find's years or least age. It neither causes a clash nor hides one.
 - A layer's `not after` year doesn't limit an intrusive find, whose last year is only its own.
 
-The listing of those dates is only tested: that it dates each find by its own layer, leaves no year
+Proved of the listing of those dates:
+- No two of the finds that it's made from have the same name, or names that are twins. Telling which
+  names are twins is only tested.
+- It has no control character but its line ends. That rests on a check of each find's name on every
+  run. That a name which fails the check is refused as a bad line is only tested.
+
+The rest of the listing is only tested: that it dates each find by its own layer, leaves no year
 out and names the right find or line in brackets, as well as its words and order.
 
 Also proved:
@@ -189,15 +196,16 @@ proved that they're made:
 - The old reader recovers from the finished text exactly the pairs that the observations imply.
   Turning its answer into pairs of the site's layers is only tested.
 
-Also only tested: reading the observations, the filing order of names, which of several links
-between two groups stays, finding circles and choosing which to list, the counts and lists of
-`compare`, exit codes, writing the text out (through simulated crashes), and all the Python. For
-`date`, so are reading the evidence and its `intrusive` marks, turning BC years into numbers and
-back, and which lines and observations a clash quotes.
+Also only tested: reading the observations, refusing a number written with `#`, the filing order of
+names, which of several links between two groups stays, finding circles and choosing which to list,
+the counts and lists of `compare`, exit codes, writing the text out (through simulated crashes), and
+all the Python. For `date`, so are reading the evidence and its `intrusive` marks, turning BC years
+into numbers and back, and which lines and observations a clash quotes.
 
 Reading, grouping, circles, the pairs, the whole card file and the whole comparison are tested
 against a plain model, on generated sites of up to 140 layers with full cards and names of up to
-eight characters. test/large.py runs the built program on sites of 10,000 layers.
+eight characters. That `--out` may replace either writer's cards is tested on those sites
+too. test/large.py runs the built program on sites of 10,000 layers.
 
 The listing of dates and the message for a clash are tested against a plain model on those generated
 sites too, and the years against every possible dating of three layers. On the generated sites,
