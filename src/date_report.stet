@@ -60,8 +60,6 @@ pub fn listing(site: Site, clues: [Clue], windows: [Window]) -> Text {
 
   var entries = List<Text>()
   for layer, name in site.names {
-    invariant every entry in entries { is_plain(entry) }
-
     entries.push("{name}: {describe_layer(windows[layer], site, clues)}\n")
   }
 

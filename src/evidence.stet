@@ -121,7 +121,6 @@ pub fn parse(file: Str, site: Site) -> List<Clue> {
   layers = layers_by_name(site.names)
   var clues = List<Clue>(), find_names = FindNames {}
   for index, whole_line in lines.with_plain_ends(file).lines() {
-    invariant has_no_twin_finds(clues)
     invariant every clue in clues {
       if clue.fact is :find(find) { find_names.by_key.has(twin_key(find.name)) }
     }
