@@ -1,30 +1,24 @@
 // Which files `--out` may replace.
-import arrays
 import io
 import streams
 
-const field_width = 8
 const card_width = 80
 const max_line_bytes = card_width * 4 + 2  // A character takes up to four bytes, and CR LF two.
 
 // These are added to and never replaced, even if the shell has sent them to a file.
 const standard_streams: List<Text> = ["/dev/stdout", "/dev/stderr", "/dev/fd/1", "/dev/fd/2"]
 
-type Field = [Char; field_width]
-
-const blank: Field = [' '; field_width]
-
 // Whether a field has one word, which starts in its first column and is padded with spaces.
-fn is_word(field: Field, may_hold: fn(Char) -> Bool) -> Bool {
+fn is_word(field: [Char], may_hold: fn(Char) -> Bool) -> Bool {
   size = field.find(' ') else field.size
   size > 0 and field[..size].all(may_hold) and field[size..].all(c => c == ' ')
 }
 
 // The old writer takes any word as a name, so this asks less than `site.Name` does.
-fn is_name(field: Field) -> Bool { is_word(field, c => not c.is_space()) }
+fn is_name(field: [Char]) -> Bool { is_word(field, c => not c.is_space()) }
 
 // `others` has the slots that aren't blank.
-data Card { layer: Field, others: List<Field> }
+data Card { layer: List<Char>, others: List<List<Char>> }
 
 // Like the old writer, this counts columns in characters.
 fn parse_card(line: [u8]) -> Card? {
@@ -32,20 +26,20 @@ fn parse_card(line: [u8]) -> Card? {
   columns = (text.strip_suffix("\r\n") else text.trim_suffix("\n")).char_list()
   if columns.size != card_width { return none }
 
-  fields: List<Field> = columns.chunks(field_width).map(field => arrays.filled_by(at => field[at]))
-  (layer, number, others) = (fields[0], fields[1], fields[2..].filter(slot => slot != blank))
+  (layer, number) = (columns[..8], columns[8..16])
+  others = columns[16..].chunks(8).filter(slot => slot.any(c => c != ' '))
   if not (is_name(layer) and is_word(number, c => c is '0'..='9') and others.all(is_name)) {
     return none
   }
 
-  Card { layer, others }
+  Card { layer, others: others.map(slot => copy slot) }
 }
 
 // Whether every line is a card, and every layer in a slot has a card of its own. It stops at the
 // first line that can't be a card, since the file could be anything, of any size.
 fn holds_only_cards(file: io.File) -> Bool {
   var lines = streams.LineReader.new_fail_fast(max_line_bytes)
-  var with_cards = Set<Field>(), in_slots = Set<Field>()
+  var with_cards = Set<List<Char>>(), in_slots = Set<List<Char>>()
   loop {
     has_line = file.next_line(edit lines) catch io.Error { reason: :too_large, .. } { return false }
     if not has_line { return with_cards.has_all(in_slots) }
