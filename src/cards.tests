@@ -10,7 +10,8 @@ fn cards_for(text: Str) -> Text {
   Deck.of(numbers, needed).text(site.names)
 }
 
-fn deck(lines: [Str]) -> Text { lines.map(line => "{line.pad_end(80)}\n").join("") }
+// The text of these cards, each padded to its full width.
+pub fn deck(lines: [Str]) -> Text { lines.map(line => "{line.pad_end(80)}\n").join("") }
 
 expect cards_for("") == ""
 expect cards_for("1\n1 same as 1") == deck(["1       1"])

@@ -48,6 +48,11 @@ test "a line after a Unicode line break isn't lost in the comment before it" {
   expect complaint(line) == "line 1: the comment goes on past a line break that isn't LF or CR"
 }
 
+test "a line's other mistakes come before a line break in its comment" {
+  line = each("1 not", "9 not after 5", "find b in 1 made 6 to 5", "find A in 1", "find \x1b in 1")
+  expect complaint("find a in 1\n{line} # a\x0bb") == complaint("find a in 1\n{line}")
+}
+
 test "a find's name is any word with no control character" {
   name = each("2026.14.103", "-", "fibule-é", "SF#1", "in", "made", "to", "BC", "1", "intrusive")
   expect read("find {name}\x0cin 1 made 5")[0].fact == find(name, 5, 5)

@@ -7,15 +7,12 @@ import server/scenarios {
   CommandResult, check_all_or_nothing, check_concurrent, read_file, read_file_bytes, run_command,
   write_file,
 }
+import ./cards { deck }
 import ./old_files
 import ./old_programs { OldPrograms, Recovered }
 
-const pair_cards = "1       1       2".pad_end(80)
-  + "\n"
-  + "2       1                               1".pad_end(80)
-  + "\n"
-
-const last_weeks_cards = "9       1".pad_end(80) + "\n"
+const pair_cards = deck(["1       1       2", "2       1                               1"])
+const last_weeks_cards = deck(["9       1"])
 
 fn with_tool(scene: fn()) {
   scenarios.run(
@@ -40,6 +37,34 @@ test "cards are printed or saved" with scenarios {
     expect run_command("write pair") == CommandResult { stdout: pair_cards }
     expect run_command("write pair --out cards") == CommandResult {}
     expect read_file("cards") == pair_cards
+  })
+}
+
+test "an implied link goes, equivalents are chained, and a full card is continued" with scenarios {
+  observations = """
+    1 above 9
+    1 above 10
+    10 above 11
+    10 above 12
+    10 above 13
+    9 below 10
+    13 same as 213
+    213 same as 113
+    """
+  expected = deck([
+    "1       1       10",
+    "9       1                               10",
+    "10      1       9       11      12      1",
+    "10      2       13",
+    "11      1                               10",
+    "12      1                               10",
+    "13      1                               10                      113",
+    "113     1                                                       13      213",
+    "213     1                                                       113",
+  ])
+  with_tool(() => {
+    write_file("site.txt", "{observations}\n")
+    expect run_command("write site.txt") == CommandResult { stdout: expected }
   })
 }
 
@@ -137,8 +162,7 @@ test "names that only look alike keep their spellings" with scenarios {
       "70      1                               007",
       "T1/100  1       1.2",
     ]
-    expect run_command("write site.txt")
-      == CommandResult { stdout: cards.map(card => "{card.pad_end(80)}\n").join("") }
+    expect run_command("write site.txt") == CommandResult { stdout: deck(cards) }
   })
 }
 
@@ -206,10 +230,7 @@ test "a card file from Windows is replaced, even with no ending on its last line
     write_file("b.txt", "3 above 4\n")
     expect run_command("write b.txt --out cards.txt") == CommandResult {}
     expect read_file("cards.txt")
-      == "3       1       4".pad_end(80)
-        + "\n"
-        + "4       1                               3".pad_end(80)
-        + "\n"
+      == deck(["3       1       4", "4       1                               3"])
   })
 }
 
@@ -390,6 +411,34 @@ test "the comparison shows what the old writer loses" with scenarios {
         10 is later than 14, 20, 120
       """
     expect run_command("compare trench") == CommandResult { stdout: "{expected}\n" }
+  })
+}
+
+test "the old writer loses a link when both its cards are full" with scenarios {
+  observations = List.filled_by(16, at => "{1 + at / 4} above {5 + at % 4}\n").join("")
+  expected = """
+    The observations imply 16 earlier-and-later pairs.
+    Old writer: 8 cards, 15 pairs recovered, 1 lost, 0 invented
+    New writer: 16 cards, 16 pairs recovered, 0 lost, 0 invented
+
+    Recovered only from the new cards:
+      4 is later than 8
+    """
+  with_tool(() => {
+    write_file("site.txt", observations)
+    expect run_command("compare site.txt") == CommandResult { stdout: "{expected}\n" }
+  })
+}
+
+test "a pair that was observed from both its layers is counted once" with scenarios {
+  expected = """
+    The observations imply 1 earlier-and-later pair.
+    Old writer: 2 cards, 1 pair recovered, 0 lost, 0 invented
+    New writer: 2 cards, 1 pair recovered, 0 lost, 0 invented
+    """
+  with_tool(() => {
+    write_file("site.txt", "1 above 2\n2 below 1\n")
+    expect run_command("compare site.txt") == CommandResult { stdout: "{expected}\n" }
   })
 }
 
@@ -662,12 +711,17 @@ test "an intrusive find doesn't hide another's clash" with scenarios {
   })
 }
 
+const no_form = "line 1: expected find NAME in LAYER [made YEAR [to YEAR]] [intrusive]"
+  + ", LAYER not before YEAR, or LAYER not after YEAR"
+  + ". A year is one to six digits, the first not 0, and then BC if it's BC"
+
 test "a misplaced mark is refused, and so is a marked find's name used again" with scenarios {
-  no_form = "line 1: expected find NAME in LAYER [made YEAR [to YEAR]] [intrusive]"
-    + ", LAYER not before YEAR, or LAYER not after YEAR"
-    + ". A year is one to six digits, the first not 0, and then BC if it's BC"
   with_tool(() => {
-    for finds in ["2 not before 300 intrusive\n", "find SF1 in 2 intrusive made 1912\n"] {
+    for finds in [
+      "2 not before 300 intrusive\n",
+      "find SF1 in 2 intrusive made 1912\n",
+      "find SF1 in intrusive made 330\n",
+    ] {
       expect run_date("1 above 2\n", finds) == refusal(2, "finds.txt: {no_form}")
     }
 
@@ -722,6 +776,25 @@ test "other comments, and finds' names that only look alike, are read" with scen
   with_tool(() => {
     expect run_date("# 2 above 1\n##12\n1 above 2 #note\n#\n", "{finds}\n")
       == CommandResult { stdout: "{expected}\n" }
+  })
+}
+
+test "a heading is a layer, #12 may be inside a comment, and the last line needs no end"
+    with scenarios {
+  with_tool(() => {
+    write_file("site.txt", "Trench1\n# note\u{2028}#12 above #13\n1 above 2")
+    expect run_command("write site.txt")
+      == CommandResult { stdout: pair_cards + deck(["Trench1 1"]) }
+  })
+}
+
+test "a hidden line comes before no form in observations, and after it in evidence" with scenarios {
+  with_tool(() => {
+    write_file("site.txt", "1 over 2 # a pit\x0b2 above 3\n")
+    expect run_command("write site.txt")
+      == refusal(2, "line 1: the comment goes on past a line break that isn't LF or CR")
+    expect run_date("1 above 2\n", "1 over 2 # a pit\x0b2 not after 410\n")
+      == refusal(2, "finds.txt: {no_form}")
   })
 }
 

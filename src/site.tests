@@ -46,6 +46,11 @@ test "a line break that hides nothing may be in a comment" {
   expect quoted("1 above 2 # a pit{end} # its fill{end} ") == ["line 1: 1 above 2"]
 }
 
+test "a line break after any # is reported before the line's form, its names or a twin" {
+  line = each("1 over 2 # a pit", "1 above - # a pit", "01 # a pit", "1 above 2#pit", "1#pit")
+  expect Site.parse("1\n{line}\x0b2 above 3") fails BadLine { line: 2, mistake: :hidden_line }
+}
+
 test "numbers are filed by value, and capitals before small letters" {
   expect Site.parse("a8\nA10\n10\nA9\n9\n08\n011\n9b").names
     == ["08", "9", "9b", "10", "011", "A9", "A10", "a8"]
