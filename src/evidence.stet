@@ -1,6 +1,5 @@
 // A site's finds, and what else is known of its layers' years, as read from an evidence file.
-import printf
-import ./lines
+import ./lines { Line }
 import ./site { Layer, Name, Site, layers_by_name, twin_key }
 import ./years { Year }
 
@@ -19,24 +18,21 @@ pub type Fact = find(Find) | not_before(Year) | not_after(Year)
 // One line of the evidence. `text` has its words, for quoting.
 pub data Clue { line: Int, text: Text, layer: Layer, fact: Fact }
 
-pub type Mistake =
+type Mistake =
   | no_form
   | unknown_layer(Text, twin: Name?)
   | backwards
   | control_character(name: Text, Char)
   | name_used(Text, first_line: Int)
   | twin(Text, first: Text, first_line: Int)
-  | hidden_line
-  | number_or_comment(Text)
 
-pub data BadClue { line: Int, text: Text, mistake: Mistake }
-
-pub fn BadClue.message(self) -> Text {
-  reason = match @mistake {
+// `content` is the line without its comment.
+fn Mistake.reason(self, content: Str) -> Text {
+  match self {
     :no_form => "expected find NAME in LAYER [made YEAR [to YEAR]] [intrusive]"
       + ", LAYER not before YEAR, or LAYER not after YEAR"
       + ". A year is one to six digits, the first not 0"
-      + ", and then BC if it's BC{code_note("line", @text)}"
+      + ", and then BC if it's BC{code_note("line", content)}"
     :unknown_layer(word, some(twin)) =>
       "the observations have no layer \"{word}\". It may be another spelling of \"{twin}\""
     :unknown_layer(word, none) =>
@@ -47,11 +43,7 @@ pub fn BadClue.message(self) -> Text {
     :name_used(name, first_line) => "there's already a find \"{name}\", on line {first_line}"
     :twin(name, first, first_line) =>
       "the find \"{name}\" may be another spelling of \"{first}\", on line {first_line}"
-    :hidden_line => "the comment goes on past a line break that isn't LF or CR"
-    :number_or_comment(word) => lines.number_message(word)
   }
-
-  "line {@line}: {printf.replace_control_chars(reason)}"
 }
 
 fn code_note(noun: Str, text: Str) -> Text {
@@ -75,6 +67,13 @@ fn parse_made(words: [Str]) -> (Year, Year)? {
   (parse_year(range[..to]), parse_year(range[to + 1..]))
 }
 
+// `layers` has the site's layers by name.
+fn parse_layer(word: Str, site: Site, layers: Map<Text, Layer>) -> Layer {
+  // That's too long for a layer's name, so it's a mark in the wrong place.
+  if word == "intrusive" { fail Mistake.no_form }
+  layers.get(word) else fail Mistake.unknown_layer(word, site.twin_of(word))
+}
+
 fn parse_fact(words: [Str], layer_named: fn(Str) -> Layer fails Mistake) -> (Fact, Layer) {
   match words {
     [layer, "not", "before", ..] => (:not_before(parse_year(words[3..])), layer_named(layer))
@@ -89,6 +88,14 @@ fn parse_fact(words: [Str], layer_named: fn(Str) -> Layer fails Mistake) -> (Fac
     }
     else => fail Mistake.no_form
   }
+}
+
+// Returns none for a line that's blank or only a comment.
+fn parse_clue(line: Line, site: Site, layers: Map<Text, Layer>) -> Clue? {
+  words = line.content.words().list()
+  if words.is_empty() { return none }
+  (fact, layer) = parse_fact(words, word => parse_layer(word, site, layers))
+  Clue { line: line.number, text: words.join(" "), layer, fact }
 }
 
 // The finds' names so far, each with its line.
@@ -114,42 +121,29 @@ pub spec fn has_no_twin_finds(clues: [Clue]) -> Bool {
   }
 }
 
+// What's been read so far.
+type Draft { clues: List<Clue> = [], find_names: FindNames = FindNames {} }
+  claim has_no_twin_finds(@clues)
+  claim every clue in @clues {
+    if clue.fact is :find(find) { @find_names.by_key.has(twin_key(find.name)) }
+  }
+
+fn Draft.read(edit self, line: Line, site: Site, layers: Map<Text, Layer>) {
+  clue = parse_clue(line, site, layers) else return
+  if clue.fact is :find(find) { @find_names.add(find.name, line.number) }
+  @clues.push(clue)
+}
+
 // Returns the clues in the file's order.
 pub fn parse(file: Str, site: Site) -> List<Clue> {
   claim if succeeds { has_no_twin_finds(result) }
 
   layers = layers_by_name(site.names)
-  var clues = List<Clue>(), find_names = FindNames {}
-  for index, whole_line in lines.with_plain_ends(file).lines() {
-    invariant every clue in clues {
-      if clue.fact is :find(find) { find_names.by_key.has(twin_key(find.name)) }
-    }
+  var draft = Draft {}
+  lines.each_line(file, line => {
+    draft.read(line, site, layers) catch mistake { fail line.refusal(mistake.reason(line.content)) }
+    line.refuse_hidden_line(line.comment)
+  })
 
-    line = index + 1
-    (content, comment) = lines.cut_comment(whole_line)
-    words = content.words().list()
-    text = words.join(" ")
-    if lines.number_at_start(comment) is some(word) {
-      fail BadClue { line, text, mistake: :number_or_comment(word) }
-    }
-
-    if not words.is_empty() {
-      (fact, layer) = parse_fact(words, word => {
-        if word == "intrusive" { fail Mistake.no_form }  // It's too long to be a layer's name.
-        layers.get(word) else fail Mistake.unknown_layer(word, site.twin_of(word))
-      }) catch mistake {
-        fail BadClue { line, text, mistake }
-      }
-
-      if fact is :find(find) {
-        find_names.add(find.name, line) catch mistake { fail BadClue { line, text, mistake } }
-      }
-
-      clues.push(Clue { line, text, layer, fact })
-    }
-
-    if lines.hides_a_line(comment) { fail BadClue { line, text, mistake: :hidden_line } }
-  }
-
-  clues
+  draft.clues
 }

@@ -5,13 +5,7 @@ fn read(text: Str) -> List<Clue> { parse(text, Site.parse("1 above 007\nA1\nfind
 
 // What's said of the first bad line, or nothing if the text is read.
 fn complaint(text: Str) -> Text {
-  _ = read(text) catch e {
-    return match e {
-      BadClue(bad) => bad.message()
-      else => panic("the site is good")
-    }
-  }
-
+  _ = read(text) catch e { return e.message() }
   ""
 }
 

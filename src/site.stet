@@ -1,6 +1,5 @@
 // A site's layers, and what was observed about them, as read from an observations file.
-import printf
-import ./lines
+import ./lines { Line }
 
 pub const max_name_size = 8  // This is the width of a slot on a card.
 
@@ -37,21 +36,17 @@ pub data Site { names: List<Name>, observations: List<Observation> }
 // A name, and the line where it first appears.
 pub data Spelling { name: Name, line: Int }
 
-pub type Mistake =
+type Mistake =
   | not_an_observation
   | odd_character(code: Text)  // The line isn't an observation, and this may be why.
   | bad_name(Text)
-  | hidden_line
-  | number_or_comment(Text)
   | twin(Name, Spelling)
 
-pub data BadLine { line: Int, mistake: Mistake }
-
-pub fn BadLine.message(self) -> Text {
+fn Mistake.reason(self) -> Text {
   expected = "expected A above B, A below B, A same as B, or a layer by itself"
-  match @mistake {
-    :not_an_observation => "line {@line}: {expected}"
-    :odd_character(code) => "line {@line}: {expected}. The line has {code} in it"
+  match self {
+    :not_an_observation => expected
+    :odd_character(code) => "{expected}. The line has {code} in it"
     :bad_name(word) => {
       rule = "a name has at most {max_name_size} of A-Z a-z 0-9 . - _ /"
         + ", and must begin and end with a letter or a digit"
@@ -61,11 +56,9 @@ pub fn BadLine.message(self) -> Text {
         none => ""
       }
 
-      "line {@line}: \"{printf.replace_control_chars(word)}\" {cause}can't go on a card: {rule}"
+      "\"{word}\" {cause}can't go on a card: {rule}"
     }
-    :hidden_line => "line {@line}: the comment goes on past a line break that isn't LF or CR"
-    :number_or_comment(word) => "line {@line}: {lines.number_message(word)}"
-    :twin(name, first) => "line {@line}: \"{name}\" may be another spelling of \"{first.name}\""
+    :twin(name, first) => "\"{name}\" may be another spelling of \"{first.name}\""
       + ", which first appears on line {first.line}"
   }
 }
@@ -80,32 +73,25 @@ fn relation_in(words: [Str]) -> Relation? {
 }
 
 // Returns none for a line that's blank or only a comment.
-fn parse_entry(line: Int, text: Str) -> Entry? {
-  (content, comment) = lines.cut_comment(text)
-  if lines.number_at_start(comment) is some(word) {
-    fail BadLine { line, mistake: :number_or_comment(word) }
-  }
-
-  words = content.words().list()
+fn parse_entry(line: Line) -> Entry? {
+  words = line.content.words().list()
   found = relation_in(words)
-  if words.size > 1 and found is none and lines.odd_code(content) is some(code) {
-    fail BadLine { line, mistake: :odd_character(code) }
+  if words.size > 1 and found is none and lines.odd_code(line.content) is some(code) {
+    fail Mistake.odd_character(code)
   }
 
-  if text.cut('#') is (_, some(rest)) and lines.hides_a_line(rest) {
-    fail BadLine { line, mistake: :hidden_line }
-  }
+  // This searches more than `line.comment`. No layer's name has a #, so one inside a word, as in
+  // `2#pit`, was probably meant to start a comment. Such a line is refused either way.
+  if line.text.cut('#') is (_, some(rest)) { line.refuse_hidden_line(rest) }
 
   if words.is_empty() { return none }
-  if words.size == 1 { return :layer(parse_name(line, words[0])) }
+  if words.size == 1 { return :layer(parse_name(words[0])) }
 
-  relation = found else fail BadLine { line, mistake: :not_an_observation }
-  :observation(parse_name(line, words[0]), relation, parse_name(line, words[words.size - 1]))
+  relation = found else fail Mistake.not_an_observation
+  :observation(parse_name(words[0]), relation, parse_name(words[words.size - 1]))
 }
 
-fn parse_name(line: Int, word: Str) -> Name {
-  Name.of(word) else fail BadLine { line, mistake: :bad_name(word) }
-}
+fn parse_name(word: Str) -> Name { Name.of(word) else fail Mistake.bad_name(word) }
 
 // Pads each run of digits with zeros, so that 9 is filed before 10, and A9 before A10.
 fn filing_key(name: Name) -> Text {
@@ -150,7 +136,7 @@ type Spellings { by_key: Map<Text, Spelling> = Map() }
 
 fn Spellings.add(edit self, line: Int, name: Name) {
   first = @by_key.get_or_insert(twin_key(name), Spelling { name, line })
-  if first.name != name { fail BadLine { line, mistake: :twin(name, first) } }
+  if first.name != name { fail Mistake.twin(name, first) }
 }
 
 fn Spellings.in_filing_order(self) -> List<Name> {
@@ -166,31 +152,37 @@ pub fn layers_by_name(names: [Name]) -> Map<Text, Layer> {
   layers
 }
 
+// What's been read so far, with each entry's line.
+type Draft { entries: List<(Int, Entry)> = [], spellings: Spellings = Spellings {} }
+
+fn Draft.read(edit self, line: Line) {
+  entry = parse_entry(line) else return
+  match entry {
+    :layer(name) => @spellings.add(line.number, name)
+    :observation(subject, _, other) => {
+      @spellings.add(line.number, subject)
+      @spellings.add(line.number, other)
+    }
+  }
+
+  @entries.push((line.number, entry))
+}
+
 pub fn Site.parse(text: Str) -> Site {
   // A name on a card stands for just one layer, and is only spelled one way.
   claim if succeeds {
     are_all_different(result.names) and has_no_twins(result.names)
   }
 
-  var entries = List<(Int, Entry)>(), spellings = Spellings {}
-  for index, line_text in lines.with_plain_ends(text).lines() {
-    line = index + 1
-    entry = parse_entry(line, line_text) else continue
-    match entry {
-      :layer(name) => spellings.add(line, name)
-      :observation(subject, _, other) => {
-        spellings.add(line, subject)
-        spellings.add(line, other)
-      }
-    }
+  var draft = Draft {}
+  lines.each_line(text, line => {
+    draft.read(line) catch Mistake(mistake) { fail line.refusal(mistake.reason()) }
+  })
 
-    entries.push((line, entry))
-  }
-
-  names = spellings.in_filing_order()
+  names = draft.spellings.in_filing_order()
   layers = layers_by_name(names)
   var observations = List<Observation>()
-  for (line, entry) in entries {
+  for (line, entry) in draft.entries {
     if entry is :observation(subject, relation, other) {
       observations.push(Observation {
         line,

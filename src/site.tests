@@ -1,5 +1,6 @@
 import random
 import ./digs { Dig }
+import ./lines { BadLine }
 import ./model { plain_spelling }
 
 fn quoted(text: Str) -> List<Text> {
@@ -48,7 +49,8 @@ test "a line break that hides nothing may be in a comment" {
 
 test "a line break after any # is reported before the line's form, its names or a twin" {
   line = each("1 over 2 # a pit", "1 above - # a pit", "01 # a pit", "1 above 2#pit", "1#pit")
-  expect Site.parse("1\n{line}\x0b2 above 3") fails BadLine { line: 2, mistake: :hidden_line }
+  expect complaint("1\n{line}\x0b2 above 3")
+    == "line 2: the comment goes on past a line break that isn't LF or CR"
 }
 
 test "numbers are filed by value, and capitals before small letters" {
@@ -58,15 +60,18 @@ test "numbers are filed by value, and capitals before small letters" {
 
 test "a line that isn't an observation is refused" {
   line = each("1 2", "1 above", "1 over 2", "1 same 2", "1 above 2 3", "1 above #A2")
-  expect Site.parse("1\n{line}") fails BadLine { line: 2, mistake: :not_an_observation }
+  expect complaint("1\n{line}") == "line 2: {no_form}"
+}
+
+fn has_bad_name(line: Str) -> Bool {
+  complaint(line) is some(message)
+    and message.starts_with("line 1: ")
+    and message.contains("can't go on a card")
 }
 
 test "a name that can't go on a card is refused" {
   name = each("123456789", "1>2", "1,2", "A#2", "é", "a\0")
-  expect Site.parse(each("{name}", "{name} above 1", "1 above {name}")) fails BadLine {
-    line: 1,
-    mistake: :bad_name(_),
-  }
+  expect has_bad_name(each("{name}", "{name} above 1", "1 above {name}"))
 }
 
 expect Site.parse("12345678\nT1/-_.a").names.size == 2
@@ -77,7 +82,9 @@ test "any text is either read or refused" (text: Text) {
 }
 
 test "a bad name can't send codes to the terminal" {
-  expect not BadLine { line: 1, mistake: :bad_name("\x1b[8mx") }.message().contains("\x1b")
+  expect complaint("\x1b[8mx") is some(message)
+    and message.starts_with("line 1: \"\u{fffd}[8mx\"")
+    and not message.contains("\x1b")
 }
 
 test "a layer can be named after a relation" {
@@ -101,7 +108,7 @@ test "wherever a name stands, it's read just if it begins and ends with a letter
       if ends.contains("{c}") {
         expect Site.parse(line.replace("N", name)).names.has(name)
       } else {
-        expect Site.parse(line.replace("N", name)) fails BadLine { line: 1, mistake: :bad_name(_) }
+        expect has_bad_name(line.replace("N", name))
       }
     }
   }
@@ -153,7 +160,7 @@ test "a file is refused at its first twin, unless another bad line comes first" 
   for line in 1..=rng.between(1, 12) {
     if rng.chance(0.05) {
       text.add("x over y\n")
-      expected = expected else BadLine { line, mistake: :not_an_observation }.message()
+      expected = expected else "line {line}: {no_form}"
       continue
     }
 
@@ -189,7 +196,7 @@ test "a bad name that's all ASCII gets no code" {
   expect complaint(each("-", "1,2", "1\x7f")) is some(message) and not message.contains("U+")
 }
 
-const no_form = "line 2: expected A above B, A below B, A same as B, or a layer by itself"
+const no_form = "expected A above B, A below B, A same as B, or a layer by itself"
 
 test "a line that fits no form gets the code of its first character outside ASCII" {
   (line, code) = each(
@@ -199,10 +206,10 @@ test "a line that fits no form gets the code of its first character outside ASCI
     ("1#é 2", "U+00E9"),
     ("1 abové 2 # a pit\u{85}2 above 3", "U+00E9"),
   )
-  expect complaint("1\n{line}") == "{no_form}. The line has {code} in it"
+  expect complaint("1\n{line}") == "line 2: {no_form}. The line has {code} in it"
 }
 
-expect complaint("1\n1 over 2 # fossé") == no_form
+expect complaint("1\n1 over 2 # fossé") == "line 2: {no_form}"
 
 test "every observation of an untidy file is read, with its own line number" (seed: u32) {
   dig = Dig.draw(seed)
