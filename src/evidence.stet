@@ -1,6 +1,7 @@
 // A site's finds, and what else is known of its layers' years, as read from an evidence file.
 import ./lines { Line }
-import ./site { Layer, Name, Site, layers_by_name, twin_key }
+import ./site { Layer, Name, Site, layers_by_name }
+import ./twins { Spelling, Spellings, twin_key }
 import ./years { Year }
 
 pub data Span { first: Year, last: Year } where first <= last
@@ -24,7 +25,7 @@ type Mistake =
   | backwards
   | control_character(name: Text, Char)
   | name_used(Text, first_line: Int)
-  | twin(Text, first: Text, first_line: Int)
+  | twin(Text, Spelling)
 
 // `content` is the line without its comment.
 fn Mistake.reason(self, content: Str) -> Text {
@@ -41,8 +42,8 @@ fn Mistake.reason(self, content: Str) -> Text {
     :control_character(name, c) =>
       "the find's name \"{name}\" has the control character {lines.code_of(c)} in it"
     :name_used(name, first_line) => "there's already a find \"{name}\", on line {first_line}"
-    :twin(name, first, first_line) =>
-      "the find \"{name}\" may be another spelling of \"{first}\", on line {first_line}"
+    :twin(name, first) =>
+      "the find \"{name}\" may be another spelling of \"{first.name}\", on line {first.line}"
   }
 }
 
@@ -98,19 +99,6 @@ fn parse_clue(line: Line, site: Site, layers: Map<Text, Layer>) -> Clue? {
   Clue { line: line.number, text: words.join(" "), layer, fact }
 }
 
-// The finds' names so far, each with its line.
-type FindNames { by_key: Map<Text, (Text, Int)> = Map() }
-
-fn FindNames.add(edit self, name: Str, line: Int) {
-  key = twin_key(name)
-  if @by_key.get(key) is some((first, first_line)) {
-    if first == name { fail Mistake.name_used(name, first_line) }
-    fail Mistake.twin(name, first, first_line)
-  }
-
-  @by_key[key] = (name, line)
-}
-
 pub spec fn has_no_twin_finds(clues: [Clue]) -> Bool {
   every j, clue in clues {
     every i in 0..j {
@@ -122,15 +110,22 @@ pub spec fn has_no_twin_finds(clues: [Clue]) -> Bool {
 }
 
 // What's been read so far.
-type Draft { clues: List<Clue> = [], find_names: FindNames = FindNames {} }
+type Draft { clues: List<Clue> = [], spellings: Spellings = Spellings() }
   claim has_no_twin_finds(@clues)
   claim every clue in @clues {
-    if clue.fact is :find(find) { @find_names.by_key.has(twin_key(find.name)) }
+    if clue.fact is :find(find) { @spellings.has_name_or_twin(find.name) }
   }
 
 fn Draft.read(edit self, line: Line, site: Site, layers: Map<Text, Layer>) {
   clue = parse_clue(line, site, layers) else return
-  if clue.fact is :find(find) { @find_names.add(find.name, line.number) }
+  if clue.fact is :find(find) {
+    match @spellings.add(find.name, line.number) {
+      :first => {}
+      :again(first_line) => fail Mistake.name_used(find.name, first_line)
+      :twin_of(first) => fail Mistake.twin(find.name, first)
+    }
+  }
+
   @clues.push(clue)
 }
 

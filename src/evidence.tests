@@ -1,5 +1,5 @@
 import random
-import ./model { plain_spelling }
+import ./twins { plain_spelling }
 
 fn read(text: Str) -> List<Clue> { parse(text, Site.parse("1 above 007\nA1\nfind\nnot")) }
 

@@ -14,7 +14,8 @@ import ./old_programs { OldPrograms }
 import ./order { Order, Unreadable }
 import ./overwrite
 import ./sequence { is_contradictory }
-import ./site { Site, has_no_twins }
+import ./site { Site }
+import ./twins { has_no_twins }
 
 // Only cards that the old reader has read back are ever saved.
 claim never uses files except [files.read, save_cards]

@@ -65,19 +65,3 @@ pub fn without_circles(notes: [Note]) -> List<Note> {
 
   kept
 }
-
-// A name in capitals, with each run of digits written as its value.
-pub fn plain_spelling(name: Str) -> Text {
-  var plain = "", digits = ""
-  for c in "{name} ".upper_ascii().chars {
-    if c is '0'..='9' {
-      digits.push_char(c)
-    } else {
-      if digits.to_int() is some(value) { plain.add("{value}") }
-      digits.clear()
-      plain.push_char(c)
-    }
-  }
-
-  plain
-}

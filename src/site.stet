@@ -1,5 +1,6 @@
 // A site's layers, and what was observed about them, as read from an observations file.
 import ./lines { Line }
+import ./twins { Spelling, Spellings, has_no_twins, twin_key }
 
 pub const max_name_size = 8  // This is the width of a slot on a card.
 
@@ -32,9 +33,6 @@ pub fn Observation.upper_and_lower(self) -> (Layer, Layer) {
 // The names are in the order that their cards are filed in, and the observations in the file's.
 pub data Site { names: List<Name>, observations: List<Observation> }
   where observations.all(each => each.subject < names.size and each.other < names.size)
-
-// A name, and the line where it first appears.
-pub data Spelling { name: Name, line: Int }
 
 type Mistake =
   | not_an_observation
@@ -104,45 +102,9 @@ fn filing_key(name: Name) -> Text {
   key
 }
 
-// The name without its capitals and leading zeros, which is the same for twins. A run of digits
-// keeps its last one, so A0 isn't a twin of A.
-pub fn twin_key(name: Str) -> Text {
-  var key = "", is_in_number = false
-  for at, c in name.bytes {
-    is_before_digit = name.get(at + 1) is some(next) and next.is_digit()
-    if c == '0' and is_before_digit and not is_in_number { continue }
-    is_in_number = c.is_digit()
-    key.push_char(Char(c.lower_ascii()))
-  }
+fn in_filing_order(names: [Name]) -> List<Name> {
+  claim if has_no_twins(names) { has_no_twins(result) }
 
-  key
-}
-
-pub spec fn has_no_twins(names: [Name]) -> Bool {
-  every j, name in names {
-    every i in 0..j { twin_key(names[i]) != twin_key(name) }
-  }
-}
-
-pub spec fn are_all_different(names: [Name]) -> Bool {
-  every j, name in names {
-    every i in 0..j { names[i] != name }
-  }
-}
-
-// The names that have appeared so far.
-type Spellings { by_key: Map<Text, Spelling> = Map() }
-  claim every key, spelling in @by_key { key == twin_key(spelling.name) }
-
-fn Spellings.add(edit self, line: Int, name: Name) {
-  first = @by_key.get_or_insert(twin_key(name), Spelling { name, line })
-  if first.name != name { fail Mistake.twin(name, first) }
-}
-
-fn Spellings.in_filing_order(self) -> List<Name> {
-  claim are_all_different(result), has_no_twins(result)
-
-  names = @by_key.values().map(spelling => spelling.name)
   names.map(name => (filing_key(name), name)).sorted().map(((_, name)) => name)
 }
 
@@ -152,16 +114,29 @@ pub fn layers_by_name(names: [Name]) -> Map<Text, Layer> {
   layers
 }
 
-// What's been read so far, with each entry's line.
-type Draft { entries: List<(Int, Entry)> = [], spellings: Spellings = Spellings {} }
+// What's been read so far. Each entry has its line, and each layer is in `names` once.
+type Draft {
+  entries: List<(Int, Entry)> = [],
+  names: List<Name> = [],
+  spellings: Spellings = Spellings(),
+}
+  claim has_no_twins(@names), every name in @names { @spellings.has_name_or_twin(name) }
+
+fn Draft.add_name(edit self, name: Name, line: Int) {
+  match @spellings.add(name, line) {
+    :first => @names.push(name)
+    :again(_) => {}
+    :twin_of(first) => fail Mistake.twin(name, first)
+  }
+}
 
 fn Draft.read(edit self, line: Line) {
   entry = parse_entry(line) else return
   match entry {
-    :layer(name) => @spellings.add(line.number, name)
+    :layer(name) => @add_name(name, line.number)
     :observation(subject, _, other) => {
-      @spellings.add(line.number, subject)
-      @spellings.add(line.number, other)
+      @add_name(subject, line.number)
+      @add_name(other, line.number)
     }
   }
 
@@ -170,19 +145,18 @@ fn Draft.read(edit self, line: Line) {
 
 pub fn Site.parse(text: Str) -> Site {
   // A name on a card stands for just one layer, and is only spelled one way.
-  claim if succeeds {
-    are_all_different(result.names) and has_no_twins(result.names)
-  }
+  claim if succeeds { has_no_twins(result.names) }
 
   var draft = Draft {}
   lines.each_line(text, line => {
     draft.read(line) catch Mistake(mistake) { fail line.refusal(mistake.reason()) }
   })
 
-  names = draft.spellings.in_filing_order()
+  Draft { entries, names: unsorted, .. } = take draft
+  names = in_filing_order(unsorted)
   layers = layers_by_name(names)
   var observations = List<Observation>()
-  for (line, entry) in draft.entries {
+  for (line, entry) in entries {
     if entry is :observation(subject, relation, other) {
       observations.push(Observation {
         line,

@@ -1,7 +1,7 @@
 import random
 import ./digs { Dig }
 import ./lines { BadLine }
-import ./model { plain_spelling }
+import ./twins { plain_spelling }
 
 fn quoted(text: Str) -> List<Text> {
   site = Site.parse(text)
