@@ -30,7 +30,7 @@ pub fn CardFile.of(site: Site) -> CardFile {
 
   // **No circle gets through,** and nothing else is refused as one.
   claim if succeeds {
-    any dates: List<Size> { all_hold(site.observations, dates) }
+    any ranks: List<Size> { all_hold(site.observations, ranks) }
   }
 
   claim if fails Contradiction(_) { is_contradictory(site.observations) }

@@ -15,21 +15,21 @@ pub data Circle { steps: List<Step> }
     steps[0].from == steps[steps.size - 1].to,
     every i in 1..steps.size { steps[i - 1].to == steps[i].from }
 
-// **No false alarms.** However the layers are dated, one of a circle's observations is wrong.
-pub proof fn a_circle_is_a_contradiction(circle: Circle, dates: [Int]) {
-  claim any step in circle.steps { not holds(step.observation, dates) }
+// **No false alarms.** However the layers are ranked, one of a circle's observations is wrong.
+pub proof fn a_circle_is_a_contradiction(circle: Circle, ranks: [Int]) {
+  claim any step in circle.steps { not holds(step.observation, ranks) }
 
-  if every step in circle.steps { holds(step.observation, dates) } {
-    stays_below_the_start(circle, dates, circle.steps.size - 1)
+  if every step in circle.steps { holds(step.observation, ranks) } {
+    stays_below_the_start(circle, ranks, circle.steps.size - 1)
   }
 }
 
-proof fn stays_below_the_start(circle: Circle, dates: [Int], at: Int) {
+proof fn stays_below_the_start(circle: Circle, ranks: [Int], at: Int) {
   require 0 <= at < circle.steps.size
-  require every step in circle.steps { holds(step.observation, dates) }
-  claim dates[circle.steps[at].to] < dates[circle.steps[0].from]
+  require every step in circle.steps { holds(step.observation, ranks) }
+  claim ranks[circle.steps[at].to] < ranks[circle.steps[0].from]
 
-  if at > 0 { stays_below_the_start(circle, dates, at - 1) }
+  if at > 0 { stays_below_the_start(circle, ranks, at - 1) }
 }
 
 pub data Contradiction { circles: List<Circle> }
@@ -54,7 +54,7 @@ fn network_of(site: Site, steps: [Step]) -> graph.Network {
 
 // Returns each layer's group. Groups are numbered from the bottom of the site up.
 pub fn group_layers(site: Site) -> List<Size> {
-  // **No circle gets through.** The numbers are a dating that makes every observation true.
+  // **No circle gets through.** The numbers are a ranking that makes every observation true.
   claim if succeeds {
     result.size == site.names.size and every each in site.observations { holds(each, result) }
   }
@@ -77,8 +77,8 @@ pub fn group_layers(site: Site) -> List<Size> {
     network_of(site, steps).graph.strongly_connected_components().labels.map(label => Size(label))
   circles = find_circles(site, steps.filter(step => groups[step.from] == groups[step.to]), groups)
   if not circles.is_empty() {
-    prove every dates: List<Int> { not sequence.all_hold(site.observations, dates) } by {
-      a_circle_is_a_contradiction(circles[0], dates)
+    prove every ranks: List<Int> { not sequence.all_hold(site.observations, ranks) } by {
+      a_circle_is_a_contradiction(circles[0], ranks)
     }
 
     fail Contradiction { circles }
@@ -92,7 +92,7 @@ pub fn group_layers(site: Site) -> List<Size> {
     panic("without a circle, a component's layers are joined by same as steps")
   }
 
-  proof sequence.same_layers_have_one_date(site.observations, groups)
+  proof sequence.same_layers_have_one_rank(site.observations, groups)
   groups
 }
 

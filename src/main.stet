@@ -109,7 +109,8 @@ fn parse_site(text: Str) -> Site {
 }
 
 fn make_cards(site: Site) -> CardFile {
-  // **No false alarms.** A site is only called circular if no dating fits its observations.
+  // **No false alarms.** A site is only called circular if no ranking of its layers fits its
+  // observations.
   claim if fails Failure { problem: :circular, .. } { is_contradictory(site.observations) }
 
   CardFile.of(site) catch e {

@@ -480,7 +480,7 @@ test "an old reader that's killed has failed"
   })
 }
 
-test "a crash of either old program is its failure, in either command" with scenarios {
+test "a crash of either old program is its failure, in write and in compare" with scenarios {
   (command, survives_reading, failure) = each(
     ("write single", false, "the old reader can't read the new cards"),
     ("compare single", false, "the old reader can't read the new cards"),

@@ -90,10 +90,11 @@ pub spec fn is_needed(observations: [Observation], upper: Layer, lower: Layer) -
     }
 }
 
-// Whether an observation is true if each layer has this date. Greater dates are later.
-pub spec fn holds(observation: Observation, dates: [Int]) -> Bool {
-  subject = dates.get(observation.subject) else return false
-  other = dates.get(observation.other) else return false
+// Whether an observation is true under a ranking, which has a number for each layer. A later layer
+// has a strictly higher rank.
+pub spec fn holds(observation: Observation, ranks: [Int]) -> Bool {
+  subject = ranks.get(observation.subject) else return false
+  other = ranks.get(observation.other) else return false
   match observation.relation {
     :above => subject > other
     :below => subject < other
@@ -101,42 +102,42 @@ pub spec fn holds(observation: Observation, dates: [Int]) -> Bool {
   }
 }
 
-pub spec fn all_hold(observations: [Observation], dates: [Int]) -> Bool {
-  every each in observations { holds(each, dates) }
+pub spec fn all_hold(observations: [Observation], ranks: [Int]) -> Bool {
+  every each in observations { holds(each, ranks) }
 }
 
 pub spec fn is_contradictory(observations: [Observation]) -> Bool {
-  every dates: List<Int> { not all_hold(observations, dates) }
+  every ranks: List<Int> { not all_hold(observations, ranks) }
 }
 
-// Whether these numbers, one for each layer, are a dating in which only equivalent layers tie.
+// Whether these numbers, one for each layer, are a ranking in which only equivalent layers tie.
 pub spec fn is_grouping(observations: [Observation], groups: [Size]) -> Bool {
   all_hold(observations, groups) and every a, group in groups {
     every b, other in groups { (group == other) == is_same(observations, a, b) }
   }
 }
 
-// **No pair is made up.** Each is in that order under every dating that fits the observations.
-pub proof fn every_dating_agrees(
+// **No pair is made up.** Each is in that order under every ranking that fits the observations.
+pub proof fn every_ranking_agrees(
   observations: [Observation],
-  dates: [Int],
+  ranks: [Int],
   later: Layer,
   earlier: Layer,
 ) {
-  require all_hold(observations, dates), is_later(observations, later, earlier)
-  claim later < dates.size and earlier < dates.size and dates[later] > dates[earlier]
+  require all_hold(observations, ranks), is_later(observations, later, earlier)
+  claim later < ranks.size and earlier < ranks.size and ranks[later] > ranks[earlier]
 
   prove every length: Length {
     if is_later_within(observations, later, earlier, length.steps) {
-      later < dates.size and earlier < dates.size and dates[later] > dates[earlier]
+      later < ranks.size and earlier < ranks.size and ranks[later] > ranks[earlier]
     }
   } by {
-    later_within_has_a_later_date(observations, dates, later, earlier, length.steps)
+    later_within_has_a_higher_rank(observations, ranks, later, earlier, length.steps)
   }
 }
 
-// Whether each layer can have been laid in this year. Unlike the dates above, a year may be shared
-// by layers that lie one on the other.
+// Whether each layer can have been laid in this year. Unlike a rank, a year may be shared by
+// layers that lie one on the other.
 pub spec fn keeps_order(observations: [Observation], laid: [Int]) -> Bool {
   every each in observations {
     each.subject < laid.size and each.other < laid.size and match each.relation {

@@ -1,5 +1,8 @@
 #!/usr/bin/env python3
-"""Runs both commands on large sites whose pairs can be counted by hand. LAYERS sets their size."""
+"""Runs write and compare on large sites whose pairs can be counted by hand.
+
+LAYERS sets their size.
+"""
 
 import os
 import subprocess
@@ -62,10 +65,10 @@ check(phases, cards=8 * count, pairs=16 * count * (count - 1) // 2, lost_by_old=
 
 # Two separate sequences under the topsoil. Each layer was numbered twice, and the sequence only
 # goes on from its second number.
-twins = [f"{n}{side} same as {n}{side}2" for n in range(count) for side in "EW"]
-twins += [f"{n}{side}2 above {n + 1}{side}" for n in range(count - 1) for side in "EW"]
-twins += ["topsoil above 0E", "topsoil above 0W"]
-check(twins, cards=4 * count + 1, pairs=4 * count * count, lost_by_old=0)
+renumbered = [f"{n}{side} same as {n}{side}2" for n in range(count) for side in "EW"]
+renumbered += [f"{n}{side}2 above {n + 1}{side}" for n in range(count - 1) for side in "EW"]
+renumbered += ["topsoil above 0E", "topsoil above 0W"]
+check(renumbered, cards=4 * count + 1, pairs=4 * count * count, lost_by_old=0)
 
 # A circle through every layer, and then as many separate circles as there's room for.
 ring = [f"{n} above {(n + 1) % LAYERS}" for n in range(LAYERS)]

@@ -123,7 +123,7 @@ proof fn cards_say_their_links_and_groups(deck: Deck, links: [Link], groups: [Si
   if not are_between(links, groups) { return }
   slots_are_observations(deck)
   prove sequence.all_hold(deck.observations(), groups)
-  sequence.same_layers_have_one_date(deck.observations(), groups)
+  sequence.same_layers_have_one_rank(deck.observations(), groups)
   sequence.same_is_an_equivalence(deck.observations())
   prove every a, group in groups {
     every b, other in groups {

@@ -190,7 +190,7 @@ pub proof fn links_give_the_pairs(links: [Link], groups: [Size], observations: [
       }
     }
   } by {
-    sequence.every_dating_agrees(observations, groups, later, earlier)
+    sequence.every_ranking_agrees(observations, groups, later, earlier)
     a_pair_is_a_chain(links, groups, observations, later, earlier)
   }
 

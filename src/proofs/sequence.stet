@@ -80,61 +80,61 @@ pub proof fn same_is_an_equivalence(observations: [Observation]) {
   }
 }
 
-proof fn same_within_has_one_date(
+proof fn same_within_has_one_rank(
   observations: [Observation],
-  dates: [Int],
+  ranks: [Int],
   a: Layer,
   b: Layer,
   steps: Int,
 ) {
   decreases steps
-  require all_hold(observations, dates), is_same_within(observations, a, b, steps)
-  claim dates.get(a) == dates.get(b)
+  require all_hold(observations, ranks), is_same_within(observations, a, b, steps)
+  claim ranks.get(a) == ranks.get(b)
 
   prove every next: Layer {
     if steps > 0
         and seen_same(observations, a, next)
         and is_same_within(observations, next, b, steps - 1) {
-      dates.get(a) == dates.get(b)
+      ranks.get(a) == ranks.get(b)
     }
   } by {
-    same_within_has_one_date(observations, dates, next, b, steps - 1)
+    same_within_has_one_rank(observations, ranks, next, b, steps - 1)
   }
 }
 
-pub proof fn same_layers_have_one_date(observations: [Observation], dates: [Int]) {
-  require all_hold(observations, dates)
+pub proof fn same_layers_have_one_rank(observations: [Observation], ranks: [Int]) {
+  require all_hold(observations, ranks)
   claim every a: Layer {
     every b: Layer {
-      if is_same(observations, a, b) { dates.get(a) == dates.get(b) }
+      if is_same(observations, a, b) { ranks.get(a) == ranks.get(b) }
     }
   } by {
     prove every length: Length {
-      if is_same_within(observations, a, b, length.steps) { dates.get(a) == dates.get(b) }
+      if is_same_within(observations, a, b, length.steps) { ranks.get(a) == ranks.get(b) }
     } by {
-      same_within_has_one_date(observations, dates, a, b, length.steps)
+      same_within_has_one_rank(observations, ranks, a, b, length.steps)
     }
   }
 }
 
-proof fn later_within_has_a_later_date(
+proof fn later_within_has_a_higher_rank(
   observations: [Observation],
-  dates: [Int],
+  ranks: [Int],
   later: Layer,
   earlier: Layer,
   steps: Int,
 ) {
   decreases steps
-  require all_hold(observations, dates), is_later_within(observations, later, earlier, steps)
-  claim later < dates.size and earlier < dates.size and dates[later] > dates[earlier]
+  require all_hold(observations, ranks), is_later_within(observations, later, earlier, steps)
+  claim later < ranks.size and earlier < ranks.size and ranks[later] > ranks[earlier]
 
-  same_layers_have_one_date(observations, dates)
+  same_layers_have_one_rank(observations, ranks)
   prove every lower: Layer {
     if steps > 0 and is_later_within(observations, lower, earlier, steps - 1) {
-      lower < dates.size and earlier < dates.size and dates[lower] > dates[earlier]
+      lower < ranks.size and earlier < ranks.size and ranks[lower] > ranks[earlier]
     }
   } by {
-    later_within_has_a_later_date(observations, dates, lower, earlier, steps - 1)
+    later_within_has_a_higher_rank(observations, ranks, lower, earlier, steps - 1)
   }
 }
 
