@@ -1,14 +1,10 @@
-// Fits links into the slots of cards, in the layout of legacy/card_layout.py.
+// Fits links into the slots of cards.
+import ./card_layout { above_slots, below_slots, field_width, same_as_slots }
 import ./links { Link, are_between, are_distinct, are_those_of, is_linked }
 import ./sequence { is_grouping, seen_above, seen_same }
 import ./site { Layer, Name, Observation }
 
 part proofs/cards
-
-const field_width = 8
-const above_slots = 3
-const below_slots = 3
-const same_as_slots = 2
 
 // The layers that one layer is above, below and the same as.
 data Neighbors { above: List<Layer> = [], below: List<Layer> = [], same_as: List<Layer> = [] }

@@ -46,9 +46,10 @@ claim before save_cards(_, out) {
   if out is some(path) {
     open_observations called and every open_observations(file) returned _ {
       after make_cards(_) returned _ {
-        leads_to(path) returned false and any io.is_same_file(first, second) returned is_input {
-          first == file.path() and second == path and not is_input
-        }
+        overwrite.leads_to(path) returned false
+          and any io.is_same_file(first, second) returned is_input {
+            first == file.path() and second == path and not is_input
+          }
       }
     }
   }
@@ -58,7 +59,7 @@ claim before save_cards(_, out) {
 claim before save_cards(_, out) {
   if out is some(path) {
     make_cards(_) returned _
-      and after make_cards(_) returned _ { overwrite.is_safe(path) returned true }
+      and after make_cards(_) returned _ { overwrite.would_lose_only_cards(path) returned true }
   }
 }
 
@@ -127,38 +128,21 @@ fn save_cards(cards: CardFile, out: Path?) {
   claim never uses files except [io.save_or_print]
   claim before io.save_or_print(path, _) { path == out }
 
-  io.save_or_print(out, add => add(cards.text)) catch e {
-    fail Failure(:output_lost, "can't write the cards: {e}")
-  }
-}
-
-fn leads_to(path: Path, file: io.File) -> Bool {
-  io.stat(path) is some(found) and found.is_same_file(file.stat())
+  io.save_or_print(out, add => add(cards.text))
 }
 
 fn write(observations: cli.File, out: Path?) {
   file = open_observations(observations)
   cards = make_cards(parse_site(read_observations(file)))
-  if out is some(path) {
-    // By now the file may have another name, or an editor may have put a new one in its place.
-    is_input = (io.is_same_file(observations.path(), path) or leads_to(path, file)) catch e {
-      fail Failure(:output_lost, "can't write the cards: {e}")
-    }
-
-    if is_input {
-      fail Failure(:bad_input, "--out would overwrite the observations")
-    }
-
-    is_safe = overwrite.is_safe(path) catch e {
-      fail Failure(:output_lost, "can't write the cards: {e}")
-    }
-
-    if not is_safe {
-      fail Failure(:bad_input, "--out would overwrite \"{path}\", which isn't a card file")
+  {
+    if out is some(path) { overwrite.check(path, observations.path(), file) }
+    save_cards(cards, out)
+  } catch e {
+    fail match e {
+      overwrite.Refusal(refusal) => Failure(:bad_input, refusal.message)
+      io.Error(error) => Failure(:output_lost, "can't write the cards: {error}")
     }
   }
-
-  save_cards(cards, out)
 }
 
 fn compare(observations: cli.File) {

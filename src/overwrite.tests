@@ -10,10 +10,10 @@ with Fs, Disk, FileInfo, FileControl = FakeDisk.new()
 
 fn is_safe_for(contents: [u8]) -> Bool {
   Fs.files["out"] = contents
-  is_safe("out")
+  would_lose_only_cards("out")
 }
 
-expect is_safe("missing")
+expect would_lose_only_cards("missing")
 expect is_safe_for("")
 
 test "a file may be replaced just if every line is a card" (seed: u32) {

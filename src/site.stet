@@ -1,8 +1,9 @@
 // A site's layers, and what was observed about them, as read from an observations file.
+import ./card_layout
 import ./lines { Line }
 import ./twins { Spelling, Spellings, has_no_twins, twin_key }
 
-pub const max_name_size = 8  // This is the width of a slot on a card.
+const max_name_size = card_layout.field_width
 
 const name_characters =
   ascii_set_where(c => c is 'a'..='z' | 'A'..='Z' | '0'..='9' | '.' | '-' | '_' | '/')
