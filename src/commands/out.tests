@@ -137,49 +137,44 @@ fn mix_up(mixup: Mixup) {
   }
 }
 
-test "the observations survive any mix-up of names before the cards are ready" with scenarios {
-  (mixup, operation) = (each(Mixup.all), each(1..=12))
-  with_tool(() => {
-    (run, was_in_time) = sim.pause_at_file_operation(
-      operation,
-      1m,
-      () => run_command("write pair --out cards"),
-      _ => {
-        is_in_time = OldPrograms.read_sequence.calls.is_empty()
-        if is_in_time { mix_up(mixup) }
-        is_in_time
-      },
-    )
+const last_operation = 12
 
-    if was_in_time == true {
-      expect operation < 12  // So no operation was left out.
-      expect io.read_text("cards") == "1 above 2\n"
-      expect run.exit_code == 2
-    } else {
-      expect operation > 1 and read_file("cards") == pair_cards
-    }
+// Makes the change as a run reaches this file operation, and returns that run's result. If the
+// cards are ready by then, it changes nothing and returns none, and the run has to save them.
+fn run_with_early_change(operation: Int, change: fn()) -> CommandResult? {
+  (run, was_in_time) = sim.pause_at_file_operation(
+    operation,
+    1m,
+    () => run_command("write pair --out cards"),
+    _ => {
+      is_in_time = OldPrograms.read_sequence.calls.is_empty()
+      if is_in_time { change() }
+      is_in_time
+    },
+  )
+
+  if was_in_time != true {
+    expect operation > 1 and read_file("cards") == pair_cards
+    return none
+  }
+
+  expect operation < last_operation  // So no operation was left out.
+  run
+}
+
+test "the observations survive any mix-up of names before the cards are ready" with scenarios {
+  (mixup, operation) = (each(Mixup.all), each(1..=last_operation))
+  with_tool(() => {
+    run = run_with_early_change(operation, () => mix_up(mixup)) else return
+    expect run.exit_code == 2 and io.read_text("cards") == "1 above 2\n"
   })
 }
 
 test "other observations survive a move to --out before the cards are ready" with scenarios {
-  operation = each(1..=12)
+  operation = each(1..=last_operation)
   with_tool(() => {
-    (run, was_in_time) = sim.pause_at_file_operation(
-      operation,
-      1m,
-      () => run_command("write pair --out cards"),
-      _ => {
-        is_in_time = OldPrograms.read_sequence.calls.is_empty()
-        if is_in_time { io.rename("single", "cards") }
-        is_in_time
-      },
-    )
-
-    if was_in_time == true {
-      expect operation < 12 and run == not_a_card_file("cards") and read_file("cards") == "1\n"
-    } else {
-      expect operation > 1 and read_file("cards") == pair_cards
-    }
+    run = run_with_early_change(operation, () => io.rename("single", "cards")) else return
+    expect run == not_a_card_file("cards") and read_file("cards") == "1\n"
   })
 }
 
