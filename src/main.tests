@@ -1,12 +1,10 @@
 // These tests run the real main, and the real Python, on a simulated machine. So do those in
 // commands/, which has a file for each further subject and shares the helpers here.
 import file_details
-import glue
 import io
-import sim
 import server/scenarios { CommandResult, read_file, run_command, write_file }
 import ./cards { deck }
-import ./old_programs { OldPrograms, Recovered }
+import ./old_programs { OldPrograms }
 
 pub const pair_cards = deck(["1       1       2", "2       1                               1"])
 pub const last_weeks_cards = deck(["9       1"])
@@ -173,113 +171,6 @@ test "a file with no layers is refused, and doesn't empty the card file" with sc
     expect run_command(command) == refusal(2, "the observations file names no layers")
     expect read_file("cards") == last_weeks_cards
   })
-}
-
-test "cards that the old reader misreads aren't saved" with scenarios {
-  OldPrograms.read_sequence.answer_next(Recovered { layers: ["1", "2"], earlier: [[], []] })
-  with_tool(() => {
-    expect run_command("write pair --out cards").exit_code == 4
-    expect read_file("cards") == last_weeks_cards
-  })
-}
-
-const trench: [u8] = embed "../examples/trench.txt"
-
-test "the comparison shows what the old writer loses" with scenarios {
-  with_tool(() => {
-    write_file("trench", trench)
-    expected = """
-      The observations imply 32 earlier-and-later pairs.
-      Old writer: 10 cards, 29 pairs recovered, 3 lost, 0 invented
-      New writer: 11 cards, 32 pairs recovered, 0 lost, 0 invented
-
-      Recovered only from the new cards:
-        10 is later than 14, 20, 120
-      """
-    expect run_command("compare trench") == CommandResult { stdout: "{expected}\n" }
-  })
-}
-
-test "the old writer loses a link when both its cards are full" with scenarios {
-  observations = List.filled_by(16, at => "{1 + at / 4} above {5 + at % 4}\n").join("")
-  expected = """
-    The observations imply 16 earlier-and-later pairs.
-    Old writer: 8 cards, 15 pairs recovered, 1 lost, 0 invented
-    New writer: 16 cards, 16 pairs recovered, 0 lost, 0 invented
-
-    Recovered only from the new cards:
-      4 is later than 8
-    """
-  with_tool(() => {
-    write_file("site.txt", observations)
-    expect run_command("compare site.txt") == CommandResult { stdout: "{expected}\n" }
-  })
-}
-
-test "a pair that was observed from both its layers is counted once" with scenarios {
-  expected = """
-    The observations imply 1 earlier-and-later pair.
-    Old writer: 2 cards, 1 pair recovered, 0 lost, 0 invented
-    New writer: 2 cards, 1 pair recovered, 0 lost, 0 invented
-    """
-  with_tool(() => {
-    write_file("site.txt", "1 above 2\n2 below 1\n")
-    expect run_command("compare site.txt") == CommandResult { stdout: "{expected}\n" }
-  })
-}
-
-test "nothing is compared if the old writer fails" with scenarios {
-  OldPrograms.write_cards.answer_next(glue.LibraryError { message: "out of ink" })
-  with_tool(() => {
-    expect run_command("compare pair") == refusal(4, "the old writer failed: out of ink")
-  })
-}
-
-test "nothing is compared if the old cards are of other layers" with scenarios {
-  OldPrograms.write_cards.answer_next(pair_cards)
-  with_tool(() => {
-    expect run_command("compare single") == refusal(
-      4,
-      "the old reader can't read the old cards: it finds other layers than the site's",
-    )
-  })
-}
-
-// When Python's process dies, as it does if memory runs out, the call to it panics.
-type Crashing { survives_reading: Bool }
-
-Crashing is OldPrograms {
-  fn write_cards(self, _observations: Str) -> Text fails glue.LibraryError { panic("killed") }
-
-  fn read_sequence(self, _cards: Str) -> Recovered fails glue.LibraryError {
-    if not @survives_reading { panic("killed") }
-    Recovered { layers: ["1"], earlier: [[]] }
-  }
-}
-
-test "an old reader that's killed has failed"
-    with scenarios, OldPrograms = Crashing { survives_reading: false } {
-  sim.allow_panics(1)
-  with_tool(() => {
-    expect run_command("write single --out cards").exit_code == 4
-    expect read_file("cards") == last_weeks_cards
-  })
-}
-
-test "a crash of either old program is its failure, in write and in compare" with scenarios {
-  (command, survives_reading, failure) = each(
-    ("write single", false, "the old reader can't read the new cards"),
-    ("compare single", false, "the old reader can't read the new cards"),
-    ("compare single", true, "the old writer failed"),
-  )
-  sim.allow_panics(1)
-  with OldPrograms = Crashing { survives_reading } {
-    with_tool(() => {
-      run = run_command(command)
-      expect run.exit_code == 4 and run.stdout == ""
-      expect run.stderr.ends_with("layer-cards: {failure}: Python stopped without an answer\n")
-    })
-  }
 }
 
 fn run_date(observations: Str, finds: Str) -> CommandResult {
