@@ -1,13 +1,6 @@
 import random
+import ./complaints { complaint, hidden_line_message, no_form_message, read_clues }
 import ./twins { plain_spelling }
-
-fn read(text: Str) -> List<Clue> { parse(text, Site.parse("1 above 007\nA1\nfind\nnot")) }
-
-// What's said of the first bad line, or nothing if the text is read.
-fn complaint(text: Str) -> Text {
-  _ = read(text) catch e { return e.message() }
-  ""
-}
 
 fn find(name: Str, first: Year, last: Year) -> Fact {
   :find(Find { name, made: Span { first, last } })
@@ -26,30 +19,31 @@ test "each kind of line is read" {
     ("find not before 5", 3, Fact.not_before(5)),
     ("find not in not made 5", 4, find("not", 5, 5)),
   )
-  expect read(text) == [Clue { line: 1, text, layer, fact }]
+  expect read_clues(text) == [Clue { line: 1, text, layer, fact }]
 }
 
 test "line ends, spacing and comments are those of the observations" {
   end = each("\n", "\r\n", "\r")
-  expect read("\u{feff}# Coins{end} \t{end}\t1  not\tafter\x0c5 # é{end}")
+  expect read_clues("\u{feff}# Coins{end} \t{end}\t1  not\tafter\x0c5 # é{end}")
     == [Clue { line: 3, text: "1 not after 5", layer: 0, fact: :not_after(5) }]
 }
 
-expect read(each("", "\u{feff}", "# Coins\n")).is_empty()
+expect read_clues(each("", "\u{feff}", "# Coins\n")).is_empty()
 
 test "a line after a Unicode line break isn't lost in the comment before it" {
   line = each("", "find a in 1 ") + "# Coins{each("\x0b", "\x0c", "\u{2028}")}1 not after 5"
-  expect complaint(line) == "line 1: the comment goes on past a line break that isn't LF or CR"
+  expect complaint(:evidence, line) == hidden_line_message(1)
 }
 
 test "a line's other mistakes come before a line break in its comment" {
   line = each("1 not", "9 not after 5", "find b in 1 made 6 to 5", "find A in 1", "find \x1b in 1")
-  expect complaint("find a in 1\n{line} # a\x0bb") == complaint("find a in 1\n{line}")
+  expect complaint(:evidence, "find a in 1\n{line} # a\x0bb")
+    == complaint(:evidence, "find a in 1\n{line}")
 }
 
 test "a find's name is any word with no control character" {
   name = each("2026.14.103", "-", "fibule-é", "SF#1", "in", "made", "to", "BC", "1", "intrusive")
-  expect read("find {name}\x0cin 1 made 5")[0].fact == find(name, 5, 5)
+  expect read_clues("find {name}\x0cin 1 made 5")[0].fact == find(name, 5, 5)
 }
 
 test "any find's line may end with the word intrusive" {
@@ -66,21 +60,21 @@ test "any find's line may end with the word intrusive" {
     ("", false),
     (" #intrusive", false),
   )
-  expect read("find {name} in 1{years}{ending}")[0].fact == :find(Find { name, made, is_intrusive })
+  expect read_clues("find {name} in 1{years}{ending}")[0].fact
+    == :find(Find { name, made, is_intrusive })
 }
 
-const no_form = "line 2: expected find NAME in LAYER [made YEAR [to YEAR]] [intrusive]"
-  + ", LAYER not before YEAR, or LAYER not after YEAR"
-  + ". A year is one to six digits, the first not 0"
-  + ", and then BC if it's BC"
+const no_form = no_form_message(:evidence, 2)
 
 test "any other line is refused" {
   limits = ["1", "1 above 007", "1 not", "1 not after", "1 not in 5", "1 Not after 5"]
   bad_years = ["1 not after 0", "1 not before 5 to 6", "1 not before 05 # é", "9 not after 5 AD"]
   finds = ["find", "find a in", "find in 1", "find a b in 1", "find #a in 1", "find a in 1 from 5"]
   ranges = ["", "to", "5 to", "to 5", "5 6", "5-6", "5 to 6 to 7", "5 to 0"]
-  for line in limits[..] + bad_years + finds { expect complaint("\n{line}") == no_form }
-  for range in ranges { expect complaint("\nfind a in 1 made {range}") == no_form }
+  for line in limits[..] + bad_years + finds { expect complaint(:evidence, "\n{line}") == no_form }
+  for range in ranges {
+    expect complaint(:evidence, "\nfind a in 1 made {range}") == no_form
+  }
 }
 
 test "the word intrusive fits no form anywhere else, twice, or in another spelling" {
@@ -104,14 +98,15 @@ test "the word intrusive fits no form anywhere else, twice, or in another spelli
     "find a in 1 made 5 INTRUSIVE",
     "find a in 1 intrusive#burrow",
   )
-  expect complaint("\n{line}") == no_form
+  expect complaint(:evidence, "\n{line}") == no_form
 }
 
 test "a marked line is refused for the same mistakes as any other" {
   first = "find a in 1{each("", " intrusive")}\n"
   line = each("find b in 7", "find b in 1 made 6 to 5", "find b in 1 made 0", "find a in A1")
-  expect complaint("{first}{line} intrusive").starts_with("line 2: ")
-  expect complaint("{first}{line} intrusive") == complaint("find a in 1\n{line}")
+  expect complaint(:evidence, "{first}{line} intrusive")?.starts_with("line 2: ") == true
+  expect complaint(:evidence, "{first}{line} intrusive")
+    == complaint(:evidence, "find a in 1\n{line}")
 }
 
 test "a line that fits no form gets the code of its first character outside ASCII" {
@@ -122,17 +117,20 @@ test "a line that fits no form gets the code of its first character outside ASCI
     ("find é in 1 made 5–6", "U+00E9"),
     ("1 not aftér 5 # a\u{85}b", "U+00E9"),
   )
-  expect complaint("\n{line}") == "{no_form}. The line has {code} in it"
+  expect complaint(:evidence, "\n{line}") == "{no_form}. The line has {code} in it"
 }
 
 test "a range can't run backwards" {
   range = each("6 to 5", "100 to 50 BC", "1 to 1 BC", "5 BC to 6 BC")
-  expect complaint("find a in 1 made {range}") == "line 1: the range of years runs backwards"
+  expect complaint(:evidence, "find a in 1 made {range}")
+    == "line 1: the range of years runs backwards"
 }
 
 test "a find's name can't be used again" {
-  expect complaint("\nfind SF1 in 1\nfind SF10 in 1\nfind SF1 in {each("1", "A1 made 5")}")
-    == "line 4: there's already a find \"SF1\", on line 2"
+  expect complaint(
+    :evidence,
+    "\nfind SF1 in 1\nfind SF10 in 1\nfind SF1 in {each("1", "A1 made 5")}",
+  ) == "line 4: there's already a find \"SF1\", on line 2"
 }
 
 fn twin_message(line: Int, name: Str, first_line: Int, first: Str) -> Text {
@@ -147,18 +145,19 @@ test "finds are twins just if they differ only in the capitals A to Z and leadin
     ("é#7Z", "é#007z"),
     (long[..], "0{long}"[..]),
   ] {
-    expect complaint("find {first} in 1\nfind {name} in 1") == twin_message(2, name, 1, first)
+    expect complaint(:evidence, "find {first} in 1\nfind {name} in 1")
+      == twin_message(2, name, 1, first)
   }
 
   others = [("1.2", "1.20"), ("A", "A0"), ("é", "É"), ("[", "\{"), ("١", "0١"), ("é", "Ã©")]
   for (first, name) in others {
-    expect complaint("find {first} in 1\nfind {name} in 1") == ""
+    expect complaint(:evidence, "find {first} in 1\nfind {name} in 1") is none
   }
 }
 
 test "evidence is refused at the first find whose name or its twin was used" (seed: u32) {
   parts = ["0", "0", "1", "7", "a", "A", "é", "É", "."]
-  var rng = random.new(seed), text = "", seen = List<(Text, Int)>(), expected = ""
+  var rng = random.new(seed), text = "", seen = List<(Text, Int)>(), expected: Text? = none
   for line in 1..=rng.between(1, 16) {
     if rng.chance(0.2) {
       text.add(["\n", "# find a in 1\n", "A1 not after 5\n"][rng.below(3)])
@@ -169,7 +168,7 @@ test "evidence is refused at the first find whose name or its twin was used" (se
     text.add("find {name} in {["1", "007", "A1"][rng.below(3)]}")
     text.add(["\n", " made 5\n", " intrusive\n", " made 5 intrusive\n"][rng.below(4)])
     twin = seen.first_where(((other, _)) => plain_spelling(other) == plain_spelling(name))
-    if expected == "" and twin is some((first, first_line)) {
+    if expected is none and twin is some((first, first_line)) {
       expected = if first == name {
         "line {line}: there's already a find \"{name}\", on line {first_line}"
       } else {
@@ -180,7 +179,7 @@ test "evidence is refused at the first find whose name or its twin was used" (se
     seen.push((name, line))
   }
 
-  expect complaint(text) == expected
+  expect complaint(:evidence, text) == expected
 }
 
 test "a find's name is refused just if it has a control character, with the first one's code" (
@@ -195,10 +194,11 @@ test "a find's name is refused just if it has a control character, with the firs
     for name in ["{c}", "{c}a", "é{c}", "é{c}a"] {
       if code <= 0x1f or 0x7f <= code <= 0x9f {
         ending = "\" has the control character U+00{code.hex(2).upper_ascii()} in it"
-        expect complaint("find {name} in 1").ends_with(ending)
-        expect complaint("find {name}\x07 in 1 made 5 intrusive").ends_with(ending)
+        expect complaint(:evidence, "find {name} in 1")?.ends_with(ending) == true
+        expect complaint(:evidence, "find {name}\x07 in 1 made 5 intrusive")?.ends_with(ending)
+          == true
       } else {
-        expect read("find {name} in 1 made 5")[0].fact == find(name, 5, 5)
+        expect read_clues("find {name} in 1 made 5")[0].fact == find(name, 5, 5)
       }
     }
   }
@@ -206,7 +206,8 @@ test "a find's name is refused just if it has a control character, with the firs
 
 test "a line's other mistakes come before a twin or a control character" {
   (name, rest) = (each("A", "\x1b"), each("in 9", "in 1 made 6 to 5", "in 1 made 0"))
-  expect complaint("find a in 1\nfind {name} {rest}") == complaint("\nfind b {rest}")
+  expect complaint(:evidence, "find a in 1\nfind {name} {rest}")
+    == complaint(:evidence, "\nfind b {rest}")
 }
 
 test "a layer that the observations don't name is refused, with its twin if it has one" {
@@ -218,22 +219,22 @@ test "a layer that the observations don't name is refused, with its twin if it h
     ("000000001", ". It may be another spelling of \"1\""),
     ("\u{feff}1", ". The name has U+FEFF in it"),
   )
-  expect complaint("\n" + line.replace("N", name))
+  expect complaint(:evidence, "\n" + line.replace("N", name))
     == "line 2: the observations have no layer \"{name}\"{hint}"
 }
 
 test "only the first bad line is reported" {
   bad = ["1 not", "9 not after 5", "find b in 1 made 6 to 5", "find a in 1", "#\u{85}1"]
   first = "find a in 1\n{bad[each(0..5)]}\n"
-  expect complaint(first).starts_with("line 2: ")
-  expect complaint(first + bad[each(0..5)]) == complaint(first)
+  expect complaint(:evidence, first)?.starts_with("line 2: ") == true
+  expect complaint(:evidence, first + bad[each(0..5)]) == complaint(:evidence, first)
 }
 
 test "a bad line can't send codes to the terminal" {
-  message = complaint(each("\x1b[8m not after 5", "find \x1b[8m in 1\nfind \x1b[8m in 1"))
-  expect message.contains("[8m") and not message.contains("\x1b")
+  said = complaint(:evidence, each("\x1b[8m not after 5", "find \x1b[8m in 1\nfind \x1b[8m in 1"))
+  expect said is some(message) and message.contains("[8m") and not message.contains("\x1b")
 }
 
 test "any text is either read or refused" (text: Text) {
-  _ = complaint(each("", "find ", "find a in ", "find a in 1 made ") + text)
+  _ = complaint(:evidence, each("", "find ", "find a in ", "find a in 1 made ") + text)
 }

@@ -1,5 +1,4 @@
-import ./evidence
-import ./site { Site }
+import ./complaints { Reader, complaint, contents, no_form_message, number_message }
 
 test cut_comment {
   ""              => ("", "")
@@ -17,24 +16,12 @@ test "a comment starts just where a word does" {
   }
 }
 
-type Reader = observations | finds
-
-// All that's read from a file, or else what's said of its first bad line.
-fn Reader.outcome(self, text: Str) -> Text {
-  site = Site.parse(if self is :observations { text } else { "1\n2" }) catch e {
-    return e.message()
-  }
-
-  if self is :observations { return "{site}" }
-  "{evidence.parse(text, site) catch e { return e.message() }}"
-}
-
 // Each is a good line of one file, or has one of the mistakes that a line can have.
 const samples: List<Text> = [
   "1 above 2",
   "2 same as 1",
   "1 not after 5 BC",
-  "find SF#1 in 2 made 5 to 6 intrusive",
+  "find SF#1 in A1 made 5 to 6 intrusive",
   "01 below 123456789",
   "1 abové 2",
   "find a in 9",
@@ -61,14 +48,15 @@ test "wherever a comment would start, it's refused just if a digit follows its #
       before = "# Trench 1\n" + words[..at].map(word => "{word}{space}").join("")
       after = words[at..].join(" ")
       for c in "0123456789".char_list() + others {
-        expected = if c is '0'..='9' {
-          "line 2: \"#{c}2a\" could be a number or a comment."
-            + " Drop the #, or put a space after it for a comment"
+        text = "{before}#{c}2a {after} #14"
+        expected: Text? = if c is '0'..='9' {
+          number_message(2, "#{c}2a")
         } else {
-          reader.outcome(before)
+          complaint(reader, before)
         }
 
-        expect reader.outcome("{before}#{c}2a {after} #14") == expected
+        expect complaint(reader, text) == expected
+        if expected is none { expect contents(reader, text) == contents(reader, before) }
       }
     }
   }
@@ -76,13 +64,18 @@ test "wherever a comment would start, it's refused just if a digit follows its #
 
 test "a number with # comes before its own line's other mistakes, but not an earlier line's" {
   reader = each(Reader.all)
-  expect reader.outcome("\u{feff}#7").starts_with("line 1: \"#7\" could be a number")
-  expect reader.outcome("#7 a\u{2028}b").starts_with("line 1: \"#7\" could be a number")
-  expect reader.outcome("1 over 2\n#7") == reader.outcome("1 over 2")
-  (first, again) = if reader is :observations { ("a", "A") } else { ("find a in 1", "find a in 2") }
-  expect reader.outcome("{first}\r{again} #7\r").starts_with("line 2: \"#7\" could be a number")
+  expect complaint(reader, "\u{feff}#7") == number_message(1, "#7")
+  expect complaint(reader, "#7 a\u{2028}b") == number_message(1, "#7")
+  expect complaint(reader, "1 over 2\n#7") == no_form_message(reader, 1)
+  (first, again) = if reader is :observations {
+    ("a", "A")
+  } else {
+    ("find a in 1", "find a in A1")
+  }
+
+  expect complaint(reader, "{first}\r{again} #7\r") == number_message(2, "#7")
 }
 
 test "a number with # can't send codes to the terminal" {
-  expect each(Reader.all).outcome("#7\x1b[2J").starts_with("line 1: \"#7\u{fffd}[2J\" could be")
+  expect complaint(each(Reader.all), "#7\x1b[2J") == number_message(1, "#7\u{fffd}[2J")
 }

@@ -1,4 +1,5 @@
 import random
+import ./complaints { complaint, hidden_line_message, no_form_message }
 import ./digs { Dig }
 import ./lines { BadLine }
 import ./twins { plain_spelling }
@@ -49,8 +50,7 @@ test "a line break that hides nothing may be in a comment" {
 
 test "a line break after any # is reported before the line's form, its names or a twin" {
   line = each("1 over 2 # a pit", "1 above - # a pit", "01 # a pit", "1 above 2#pit", "1#pit")
-  expect complaint("1\n{line}\x0b2 above 3")
-    == "line 2: the comment goes on past a line break that isn't LF or CR"
+  expect complaint(:observations, "1\n{line}\x0b2 above 3") == hidden_line_message(2)
 }
 
 test "numbers are filed by value, and capitals before small letters" {
@@ -60,11 +60,11 @@ test "numbers are filed by value, and capitals before small letters" {
 
 test "a line that isn't an observation is refused" {
   line = each("1 2", "1 above", "1 over 2", "1 same 2", "1 above 2 3", "1 above #A2")
-  expect complaint("1\n{line}") == "line 2: {no_form}"
+  expect complaint(:observations, "1\n{line}") == no_form_message(:observations, 2)
 }
 
 fn has_bad_name(line: Str) -> Bool {
-  complaint(line) is some(message)
+  complaint(:observations, line) is some(message)
     and message.starts_with("line 1: ")
     and message.contains("can't go on a card")
 }
@@ -82,7 +82,7 @@ test "any text is either read or refused" (text: Text) {
 }
 
 test "a bad name can't send codes to the terminal" {
-  expect complaint("\x1b[8mx") is some(message)
+  expect complaint(:observations, "\x1b[8mx") is some(message)
     and message.starts_with("line 1: \"\u{fffd}[8mx\"")
     and not message.contains("\x1b")
 }
@@ -114,12 +114,6 @@ test "wherever a name stands, it's read just if it begins and ends with a letter
   }
 }
 
-// What's said of the first bad line, or none if the text is read.
-fn complaint(text: Str) -> Text? {
-  _ = Site.parse(text) catch e { return e.message() }
-  none
-}
-
 fn twin_message(line: Int, name: Str, first_line: Int, first: Str) -> Text {
   "line {line}: \"{name}\" may be another spelling of \"{first}\""
     + ", which first appears on line {first_line}"
@@ -127,11 +121,11 @@ fn twin_message(line: Int, name: Str, first_line: Int, first: Str) -> Text {
 
 test "twins differ only in capitals and leading zeros" {
   for (first, name) in [("7", "007"), ("A1", "a01"), ("0", "00"), ("00000001", "1")] {
-    expect complaint("{first} same as {name}") == twin_message(1, name, 1, first)
+    expect complaint(:observations, "{first} same as {name}") == twin_message(1, name, 1, first)
   }
 
   for (first, name) in [("1.2", "1.20"), ("A", "A0"), ("101", "11"), ("1-2", "1_2")] {
-    expect complaint("{first} same as {name}") is none
+    expect complaint(:observations, "{first} same as {name}") is none
   }
 }
 
@@ -146,9 +140,9 @@ test "of any two short names, the second is refused just if they're twins" {
   for first in names {
     for name in names {
       if name != first and plain_spelling(name) == plain_spelling(first) {
-        expect complaint("{first}\n{name}") == twin_message(2, name, 1, first)
+        expect complaint(:observations, "{first}\n{name}") == twin_message(2, name, 1, first)
       } else {
-        expect complaint("{first}\n{name}") is none
+        expect complaint(:observations, "{first}\n{name}") is none
       }
     }
   }
@@ -160,7 +154,7 @@ test "a file is refused at its first twin, unless another bad line comes first" 
   for line in 1..=rng.between(1, 12) {
     if rng.chance(0.05) {
       text.add("x over y\n")
-      expected = expected else "line {line}: {no_form}"
+      expected = expected else no_form_message(:observations, line)
       continue
     }
 
@@ -179,13 +173,13 @@ test "a file is refused at its first twin, unless another bad line comes first" 
     }
   }
 
-  expect complaint(text) == expected
+  expect complaint(:observations, text) == expected
 }
 
 test "a bad name's message has the code of its first character outside ASCII" (drawn: Char) {
   c = if Int(drawn) < 128 { each('\u{80}', '\u{a0}', '\u{200b}', '🏺') } else { drawn }
   for name in ["{c}", "{c}2", "2{c}", "1{c}2é", "-\x1b{c}", "123456789{c}\u{feff}"] {
-    message = complaint("1 above {name}") else panic("the name was accepted")
+    message = complaint(:observations, "1 above {name}") else panic("the name was accepted")
     code = message.cut_text(" U+").1?.cut(' ').0 else panic("there's no code")
     expect code.parse_digits(16) == Int(c) and code == code.upper_ascii()
     expect code.size == 4 or (code.size > 4 and not code.starts_with("0"))
@@ -193,10 +187,9 @@ test "a bad name's message has the code of its first character outside ASCII" (d
 }
 
 test "a bad name that's all ASCII gets no code" {
-  expect complaint(each("-", "1,2", "1\x7f")) is some(message) and not message.contains("U+")
+  expect complaint(:observations, each("-", "1,2", "1\x7f")) is some(message)
+    and not message.contains("U+")
 }
-
-const no_form = "expected A above B, A below B, A same as B, or a layer by itself"
 
 test "a line that fits no form gets the code of its first character outside ASCII" {
   (line, code) = each(
@@ -206,10 +199,11 @@ test "a line that fits no form gets the code of its first character outside ASCI
     ("1#é 2", "U+00E9"),
     ("1 abové 2 # a pit\u{85}2 above 3", "U+00E9"),
   )
-  expect complaint("1\n{line}") == "line 2: {no_form}. The line has {code} in it"
+  expect complaint(:observations, "1\n{line}")
+    == "{no_form_message(:observations, 2)}. The line has {code} in it"
 }
 
-expect complaint("1\n1 over 2 # fossé") == "line 2: {no_form}"
+expect complaint(:observations, "1\n1 over 2 # fossé") == no_form_message(:observations, 2)
 
 test "every observation of an untidy file is read, with its own line number" (seed: u32) {
   dig = Dig.draw(seed)

@@ -3,6 +3,7 @@ import file_details
 import io
 import server/scenarios { CommandResult, read_file, run_command, write_file }
 import ../cards { deck }
+import ../complaints { hidden_line_message, no_form_message, number_message }
 import ../main { last_weeks_cards, pair_cards, refusal, run_date, with_tool }
 
 // Observations
@@ -12,11 +13,9 @@ test "bad input is refused, and the card file is left alone" with scenarios {
     write_file("typo", "1 above 2\n2 abvoe 3\n")
     write_file("binary", [0xff])
     write_file("hidden", "# Trench 1\u{85}1 above 2\u{85}")
-    expect run_command("write typo -o cards")
-      == refusal(2, "line 2: expected A above B, A below B, A same as B, or a layer by itself")
+    expect run_command("write typo -o cards") == refusal(2, no_form_message(:observations, 2))
     expect run_command("write x -o cards") == refusal(2, "\"x\": no such file or folder")
-    expect run_command("write hidden -o cards")
-      == refusal(2, "line 1: the comment goes on past a line break that isn't LF or CR")
+    expect run_command("write hidden -o cards") == refusal(2, hidden_line_message(1))
     expect run_command("write binary -o cards").exit_code == 2
     expect read_file("cards") == last_weeks_cards
   })
@@ -70,8 +69,7 @@ test "a byte-order mark from joining two files is pointed out" with scenarios {
 }
 
 test "a byte-order mark is pointed out before a comment too" with scenarios {
-  message = "line 2: expected A above B, A below B, A same as B, or a layer by itself."
-    + " The line has U+FEFF in it"
+  message = "{no_form_message(:observations, 2)}. The line has U+FEFF in it"
   with_tool(() => {
     write_file("site.txt", "1 above 2\n\u{feff}# Trench 2\n")
     expect run_command("write site.txt") == refusal(2, message)
@@ -136,10 +134,6 @@ test "a bad line of evidence is refused with its file's name, even after a clash
   })
 }
 
-const no_form = "line 1: expected find NAME in LAYER [made YEAR [to YEAR]] [intrusive]"
-  + ", LAYER not before YEAR, or LAYER not after YEAR"
-  + ". A year is one to six digits, the first not 0, and then BC if it's BC"
-
 test "a misplaced mark is refused, and so is a marked find's name used again" with scenarios {
   with_tool(() => {
     for finds in [
@@ -147,7 +141,8 @@ test "a misplaced mark is refused, and so is a marked find's name used again" wi
       "find SF1 in 2 intrusive made 1912\n",
       "find SF1 in intrusive made 330\n",
     ] {
-      expect run_date("1 above 2\n", finds) == refusal(2, "finds.txt: {no_form}")
+      expect run_date("1 above 2\n", finds)
+        == refusal(2, "finds.txt: {no_form_message(:evidence, 1)}")
     }
 
     expect run_date("1 above 2\n", "find SF1 in 2 made 1912 intrusive\nfind SF1 in 1\n")
@@ -173,11 +168,6 @@ test "a find's name can't wipe the screen" with scenarios {
 
 // Comments, in both files
 
-fn number_message(line: Int, word: Str) -> Text {
-  "line {line}: \"{word}\" could be a number or a comment."
-    + " Drop the #, or put a space after it for a comment"
-}
-
 test "a layer written with # doesn't hide its observation" with scenarios {
   with_tool(() => {
     expected = refusal(2, number_message(2, "#12"))
@@ -200,10 +190,9 @@ test "a number written with # doesn't hide the rest of a find's line" with scena
 test "a hidden line comes before no form in observations, and after it in evidence" with scenarios {
   with_tool(() => {
     write_file("site.txt", "1 over 2 # a pit\x0b2 above 3\n")
-    expect run_command("write site.txt")
-      == refusal(2, "line 1: the comment goes on past a line break that isn't LF or CR")
+    expect run_command("write site.txt") == refusal(2, hidden_line_message(1))
     expect run_date("1 above 2\n", "1 over 2 # a pit\x0b2 not after 410\n")
-      == refusal(2, "finds.txt: {no_form}")
+      == refusal(2, "finds.txt: {no_form_message(:evidence, 1)}")
   })
 }
 
