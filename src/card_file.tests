@@ -1,22 +1,22 @@
 import random
 import ./digs { Dig }
-import ./model { Note }
+import ./model { SmallNote }
 import ./old_programs { OldPrograms }
 
-fn expect_the_models_pairs(notes: [Note]) {
+fn expect_the_models_pairs(notes: [SmallNote]) {
   file = CardFile.of(Site.parse(model.file_of(notes)))
   for a, row in model.deduce(notes) {
     for b, known in row { expect file.recovered.earlier[a].has(b) == (known is :later) }
   }
 }
 
-test "the old reader recovers the model's pairs" (drawn: List<Note>) {
+test "the old reader recovers the model's pairs" (drawn: List<SmallNote>) {
   expect_the_models_pairs(model.without_circles(drawn))
 }
 
 // Drawn notes seldom overfill a card, so here most of five layers lie on most of five others.
 test "the old reader recovers them from crowded cards too" (seed: u32) {
-  var rng = random.new(seed), notes = List<Note>()
+  var rng = random.new(seed), notes = List<SmallNote>()
   for upper in 0..5 {
     for lower in 5..10 {
       if rng.below(5) > 0 { notes.push(:above(upper, lower)) }

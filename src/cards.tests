@@ -1,7 +1,7 @@
 import random
 import ./digs { Dig }
 import ./groups
-import ./model { Note }
+import ./model { SmallNote }
 
 fn cards_for(text: Str) -> Text {
   site = site.Site.parse(text)
@@ -76,7 +76,7 @@ fn number(text: Str) -> model.Number {
   text.trim().to_int() else panic("a model's layer is a number")
 }
 
-test "printed links match, keep the whole order, and are all needed" (drawn: List<Note>) {
+test "printed links match, keep the whole order, and are all needed" (drawn: List<SmallNote>) {
   notes = model.without_circles(drawn)
   cards = cards_for(model.file_of(notes))
   expect cards.lines().all(line => line.size == 80)
@@ -85,7 +85,8 @@ test "printed links match, keep the whole order, and are all needed" (drawn: Lis
   expect above == below.map(((a, b)) => (b, a)).sorted()
   expect same == same.map(((a, b)) => (b, a)).sorted()
 
-  written = above.map(((a, b)) => Note.above(a, b)) + same.map(((a, b)) => Note.same(a, b))
+  written =
+    above.map(((a, b)) => SmallNote.above(a, b)) + same.map(((a, b)) => SmallNote.same(a, b))
   known = model.deduce(notes)
   expect model.deduce(written) == known
   for i in 0..above.size {
@@ -93,7 +94,7 @@ test "printed links match, keep the whole order, and are all needed" (drawn: Lis
   }
 }
 
-test "the order of the observations doesn't change the cards" (drawn: List<Note>) {
+test "the order of the observations doesn't change the cards" (drawn: List<SmallNote>) {
   notes = model.without_circles(drawn)
   expect cards_for(model.file_of(notes)) == cards_for(model.file_of(notes.reversed()))
 }

@@ -1,4 +1,3 @@
-import ./digs { Dig }
 import ./groups { group_layers }
 import ./registers { Register }
 
@@ -56,18 +55,6 @@ test "a clash's chain may use a link that the others imply, and counts each same
     == ["  site: line 5: 1 above 5", "  site: line 8: 9 below 5"]
 }
 
-// How many notes it takes to go down or across from one layer to the other.
-fn distance(dig: Dig, from: Size, to: Size) -> Int {
-  moves = (dig.notes + dig.notes.map(note => note.turned())).filter(note => note.kind != :below)
-  var reached = Set.of([from]), count = 0
-  while not reached.has(to) {
-    reached.extend(moves.filter(move => reached.has(move.subject)).map(move => move.other))
-    count += 1
-  }
-
-  count
-}
-
 test "a clash quotes the model's two lines, and a shortest chain between them" (seed: u32) {
   register = Register.draw(seed, 8)
   dig = register.dig
@@ -81,7 +68,7 @@ test "a clash quotes the model's two lines, and a shortest chain between them" (
   expect lines[0] == heading
   expect lines[1] == "  finds: line {upper.line}: {register.line(upper)}"
   expect lines[2] == "  finds: line {lower.line}: {register.line(lower)}"
-  expect lines.size == 3 + distance(dig, upper.layer, lower.layer)
+  expect lines.size == 3 + dig.distance(upper.layer, lower.layer)
 
   var layer = upper.layer
   for line in lines[3..] {
@@ -99,7 +86,7 @@ test "a clash quotes the model's two lines, and a shortest chain between them" (
 test "evidence with slips has no clash, or one with a short or a long chain" {
   lengths = List.filled_by(40, seed => {
     register = Register.draw(u32(seed), 8)
-    register.clash().map(((upper, lower)) => distance(register.dig, upper.layer, lower.layer))
+    register.clash().map(((upper, lower)) => register.dig.distance(upper.layer, lower.layer))
   })
 
   expect lengths.has(none) and lengths.has(0) and lengths.has(1) and lengths.has(3)

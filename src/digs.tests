@@ -85,6 +85,18 @@ pub fn Dig.deduce(self) -> Known {
   known
 }
 
+// How many notes it takes to go down or across from one layer to the other.
+pub fn Dig.distance(self, from: Size, to: Size) -> Int {
+  moves = (@notes + @notes.map(note => note.turned())).filter(note => note.kind != :below)
+  var reached = Set.of([from]), count = 0
+  while not reached.has(to) {
+    reached.extend(moves.filter(move => reached.has(move.subject)).map(move => move.other))
+    count += 1
+  }
+
+  count
+}
+
 pub fn layers_up_to(count: Size) -> List<Size> { List.filled_by(count, layer => Size(layer)) }
 
 // The layers that are earlier than this one.

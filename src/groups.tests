@@ -1,6 +1,6 @@
 import random
-import ./digs { Dig }
-import ./model { Note }
+import ./digs { Dig, Kind, Note }
+import ./model { SmallNote }
 
 // The line numbers of each circle's observations.
 fn circles_in(text: Str) -> List<List<Int>> {
@@ -28,7 +28,7 @@ test "each separate tangle gets one circle, by the shortest way round" {
 }
 
 test "just the circular sites are refused, and a circle needs all its observations" (
-  notes: List<Note>,
+  notes: List<SmallNote>,
 ) {
   circles = circles_in(model.file_of(notes))
   expect circles.is_empty() != model.is_circular(notes)
@@ -39,7 +39,7 @@ test "just the circular sites are refused, and a circle needs all its observatio
   }
 }
 
-test "layers share a group just if they're the same" (drawn: List<Note>) {
+test "layers share a group just if they're the same" (drawn: List<SmallNote>) {
   notes = model.without_circles(drawn)
   groups = group_layers(Site.parse(model.file_of(notes)))
   for a, row in model.deduce(notes) {
@@ -58,23 +58,11 @@ fn muddled(seed: u32) -> Dig {
   var dig = Dig.draw(seed), rng = random.stream(seed, 1)
   for _ in 0..1 + rng.below(6) {
     (subject, other) = (rng.below(dig.names.size), rng.below(dig.names.size))
-    kind = digs.Kind.all[rng.below(3)]
-    dig.notes.insert(rng.below(dig.notes.size + 1), digs.Note { subject, kind, other })
+    kind = Kind.all[rng.below(3)]
+    dig.notes.insert(rng.below(dig.notes.size + 1), Note { subject, kind, other })
   }
 
   dig
-}
-
-// How many notes it takes to go round from this one, which goes down, back to its upper layer.
-fn shortest_way_round(dig: Dig, first: digs.Note) -> Int {
-  moves = (dig.notes + dig.notes.map(note => note.turned())).filter(note => note.kind != :below)
-  var reached = Set.of([first.other]), count = 1
-  while not reached.has(first.subject) {
-    reached.extend(moves.filter(move => reached.has(move.subject)).map(move => move.other))
-    count += 1
-  }
-
-  count
 }
 
 test "each tangle is shown by the shortest circle through its first above or below line" (
@@ -93,7 +81,7 @@ test "each tangle is shown by the shortest circle through its first above or bel
     }
 
     shown.push(down.subject)
-    expected.push((index + 1, shortest_way_round(dig, down)))
+    expected.push((index + 1, 1 + dig.distance(down.other, down.subject)))
   }
 
   circles = circles_in(dig.file())

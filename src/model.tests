@@ -1,12 +1,15 @@
-// Generated sites, and a slow, plain account of what they imply. It calls none of the real code.
+// Generated sites of ten layers, and a slow, plain account of what they imply. It calls none of the
+// real code. digs.tests has larger sites, with an account of its own.
 
 pub const layer_count = 10
 
 pub type Number = Int where 0 <= it < layer_count
-pub type Note = above(Number, Number) | below(Number, Number) | same(Number, Number)
+
+// An observation that a test can take as a parameter, so that a failing list of them is shrunk.
+pub type SmallNote = above(Number, Number) | below(Number, Number) | same(Number, Number)
 
 // An observations file with a line for each note. Every layer is listed, and named by its number.
-pub fn file_of(notes: [Note]) -> Text {
+pub fn file_of(notes: [SmallNote]) -> Text {
   var text = ""
   for note in notes {
     text.add(match note {
@@ -21,11 +24,11 @@ pub fn file_of(notes: [Note]) -> Text {
 }
 
 // What's known of one layer, compared with another.
-pub type Known = nothing | same | later
+pub type Standing = nothing | same | later
 
 // `result[a][b]` is what follows about a from the notes, compared with b.
-pub fn deduce(notes: [Note]) -> List<List<Known>> {
-  var known = List.filled(layer_count, List.filled(layer_count, Known.nothing))
+pub fn deduce(notes: [SmallNote]) -> List<List<Standing>> {
+  var known = List.filled(layer_count, List.filled(layer_count, Standing.nothing))
   for a in 0..layer_count { known[a][a] = :same }
   for note in notes {
     if note is :same(a, b) {
@@ -51,14 +54,14 @@ pub fn deduce(notes: [Note]) -> List<List<Known>> {
   known
 }
 
-pub fn is_circular(notes: [Note]) -> Bool {
+pub fn is_circular(notes: [SmallNote]) -> Bool {
   known = deduce(notes)
   any a in 0..layer_count { known[a][a] is :later }
 }
 
 // Leaves out each note that contradicts those before it, since most long lists are circular.
-pub fn without_circles(notes: [Note]) -> List<Note> {
-  var kept = List<Note>()
+pub fn without_circles(notes: [SmallNote]) -> List<SmallNote> {
+  var kept = List<SmallNote>()
   for note in notes {
     if not is_circular(kept + [note]) { kept.push(note) }
   }

@@ -1,8 +1,8 @@
 import ./digs { Dig }
-import ./model { Note }
+import ./model { SmallNote }
 import ./old_programs { Recovered }
 
-test "the implied pairs are the model's" (drawn: List<Note>) {
+test "the implied pairs are the model's" (drawn: List<SmallNote>) {
   notes = model.without_circles(drawn)
   order = Order.implied_by(Site.parse(model.file_of(notes)))
   for a, row in model.deduce(notes) {
