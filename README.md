@@ -1,38 +1,62 @@
 # layer-cards
 
-Writes a dig's layer cards without losing any of the sequence. It replaces an older Python writer,
-which drops links when a card is full. It groups equivalent layers, removes the links that others
-imply, and adds continuation cards where the slots still run out. The old reader reads its cards.
-It also dates the layers and their finds.
+layer-cards turns what was observed on a dig, such as which soil layer lies above which, into the
+fixed-width layer cards that a finds registrar keeps. It replaces an older Python writer, which
+drops links when a card is full. This one loses none of the sequence, and the old reader still reads
+its cards. It can also compare the two writers, and date the layers and their finds.
 
-## Running it
+## A first run
 
-Build it with `stet build`, which needs Python 3.11 or later and a C compiler. That makes tmp/main
-and the folder tmp/main.foreign, which has to stay beside it.
+The file examples/postholes.txt has these observations:
 
-    tmp/main write examples/trench.txt                       # prints the cards
-    tmp/main write examples/trench.txt --out tmp/cards.txt   # saves them
-    tmp/main compare examples/trench.txt
-    tmp/main date examples/trench.txt examples/finds.txt     # prints the dates
+    # The floor 10 lies under the topsoil, and seals the fills of four postholes.
+    1 above 10
+    10 above 11
+    10 above 12
+    10 above 13
+    14 below 10
+    1 above 14
+    14 same as 114
 
-`--out` only replaces an ordinary file if it's empty or a card file. In a card file every line has
-80 characters, with one word in columns 1 to 8 and a whole number in columns 9 to 16, each starting
-in its first column and padded with spaces. Each of the eight slots after them is all spaces, or
-exactly the same as columns 1 to 8 of some line in the file. Lines end in LF or CR LF, and the last
-needs no ending. Any other file is left as it was, with exit code 2, or 3 if it can't be read.
-Devices and pipes are written to, and never read.
+Build the program, which needs Python 3.11 or later and a C compiler, and give it that file:
 
-Every file that either writer makes passes, but not one that names a layer whose cards are lost. Any
-file that passes is replaced, even another trench's cards.
+    stet build
+    tmp/main write examples/postholes.txt
 
-`compare` runs both writers, and has the old reader read the cards of each:
+It prints these cards:
 
-    The observations imply 32 earlier-and-later pairs.
-    Old writer: 10 cards, 29 pairs recovered, 3 lost, 0 invented
-    New writer: 11 cards, 32 pairs recovered, 0 lost, 0 invented
+    1       1       10
+    10      1       11      12      13      1
+    10      2       14
+    11      1                               10
+    12      1                               10
+    13      1                               10
+    14      1                               10                      114
+    114     1                                                       14
 
-    Recovered only from the new cards:
-      10 is later than 14, 20, 120
+A card is a line of ten fields, each eight columns wide: a layer, the card's number, three slots for
+the layers that it's above, three for those that it's below, and two for those that it's the same
+as. Layer 10 is above four others, so it gets a second card, which is called a continuation card.
+`1 above 14` gets no slot, since the other observations imply it.
+
+To save the cards instead of printing them, add `--out tmp/cards.txt`. If you move the program, keep
+the folder tmp/main.foreign beside it.
+
+## Observations
+
+Each line of an observations file is `A above B`, `A below B`, `A same as B`, or a layer by itself.
+The upper layer is the later one. A word that begins with `#` starts a comment. A layer's name has
+one to eight of `A-Z a-z 0-9 . - _ /`, and begins and ends with a letter or a digit. Every command
+refuses a file that names no layer.
+
+If the `#` that would start a line's comment has a digit (0 to 9) straight after it, as in
+`#12 above #13`, the line is refused, before any other mistake on it. Drop the `#`, or put a space
+after it for a comment. `# 12`, `##12` and `# see #14` are comments.
+
+Two names are twins if they match once capitals are ignored and the leading zeros of each run of
+digits are dropped, as `7` and `007` do, or `A1` and `a01`, but not `1.2` and `1.20`. They could be
+one layer or two, so the line where the second spelling first appears is refused. Comments don't
+count, and a site that always writes `007` keeps that spelling on its cards.
 
 Every command refuses a circular sequence:
 
@@ -42,45 +66,39 @@ Every command refuses a circular sequence:
       line 3: 3 same as 2
       line 4: 1 below 3
 
-The exit code is 0 for success (even if the writers differ), 1 for a circle or dates that clash, 2
-for bad input or a missing tmp/main.foreign, 3 if the output can't be written, and 4 if an old
-program fails or misreads the new cards.
+## Saving the cards
+
+`--out` only replaces an ordinary file if it's empty or a card file. In a card file every line has
+80 characters, with one word in columns 1 to 8 and a whole number in columns 9 to 16, each starting
+in its first column and padded with spaces. Each of the eight slots after them is all spaces, or
+exactly the same as columns 1 to 8 of some line in the file. Lines end in LF or CR LF, and the last
+needs no ending. Any other file is left as it was, with exit code 2, or 3 if it can't be read.
+Devices and pipes are written to, and never read.
+
+Every file that either writer makes passes, but not one that names a layer whose cards are lost.
+
+## Comparing the writers
+
+`compare` runs both writers, and has the old reader read the cards of each. For example,
+`tmp/main compare examples/trench.txt` prints this:
+
+    The observations imply 32 earlier-and-later pairs.
+    Old writer: 10 cards, 29 pairs recovered, 3 lost, 0 invented
+    New writer: 11 cards, 32 pairs recovered, 0 lost, 0 invented
+
+    Recovered only from the new cards:
+      10 is later than 14, 20, 120
 
 The old programs also run by themselves:
 
     python3 legacy/card_writer.py examples/trench.txt
     python3 legacy/sequence_reader.py tmp/cards.txt
 
-## Observations and cards
-
-Each line of an observations file is `A above B`, `A below B`, `A same as B`, or a layer by itself.
-The upper layer is the later one. A word that begins with `#` starts a comment. A layer's name has
-one to eight of `A-Z a-z 0-9 . - _ /`, and begins and ends with a letter or a digit. Every command
-refuses a file that names no layer.
-
-If the `#` that would start a line's comment has a digit (0 to 9) straight after it, as in
-`#12 above #13`, the line is refused, before any other mistake on it. Drop the `#`, or put a space
-after it for a comment. `# 12`, `##12` and `# see #14` are comments. `#A12` starts a comment too, so
-it hides the rest of its line without a warning.
-
-Two names are twins if they match once capitals are ignored and the leading zeros of each run of
-digits are dropped, as `7` and `007` do, or `A1` and `a01`, but not `1.2` and `1.20`. They could be
-one layer or two, so the line where the second spelling first appears is refused. Comments don't
-count, and a site that always writes `007` keeps that spelling on its cards. No other misspelling is
-noticed: `1O` for `10`, or `T1-5` for `T1/5`, makes a new layer without a warning.
-
-A card is a line of ten fields, each eight columns wide. Here 10 is above 11 to 14 and below 3, and
-its card 2 is a continuation. The heading isn't in the file.
-
-    layer   card    is above                is below                is the same as
-    10      1       11      12      13      3
-    10      2       14
-
-Every pair is checked, so time and memory grow with the square of the number of layers. Writing one
-sequence of 10,000 layers takes about 0.3 s and 40 MB, and one of 100,000 takes 20 s and 3 GB. Those
-sizes are the larger process's, as Python has its own. `compare` takes twice as much.
-
 ## Evidence and dates
+
+`date` takes the observations and a file of evidence, and prints the years of each layer and find:
+
+    tmp/main date examples/trench.txt examples/finds.txt
 
 An evidence file has the line ends, spacing and comments of observations, and may be empty. Its
 forms are:
@@ -111,9 +129,9 @@ filing order, each with its own finds in the file's order:
       SF2: made 55 BC, at least 384 years old when buried
       SF3: made 410 or earlier
 
-The brackets give the first find or line that sets the year. An unknown half is left out, and a layer
-or a find with neither is `undated`. A find's last year is capped at its layer's latest, and never
-limits a layer. If it's before the layer's earliest, the find's least age is added.
+The brackets give the first find or line that sets the year. An unknown half is left out, and a
+layer or a find with neither is `undated`. A find's last year is capped at its layer's latest, and
+never limits a layer. If it's before the layer's earliest, the find's least age is added.
 
 Any find's line may end with `intrusive`, once and in small letters, if the find got in after its
 layer was laid, in the same year or long afterwards. Such a find sets no layer's year and causes no
@@ -133,31 +151,54 @@ observations between the two:
       finds.txt: line 1: find SF1 in 2 made 330 to 335
       site.txt: line 1: 1 above 2
 
-`date` doesn't go through every pair. It takes about 0.5 s and 90 MB for 50,000 layers with 200,000
-finds.
+## Exit codes
 
-## What's proved, checked and tested
+The exit code is 0 for success (even if the writers differ), 1 for a circle or dates that clash, 2
+for bad input or a missing tmp/main.foreign, 3 if the output can't be written, and 4 if an old
+program fails or misreads the new cards.
 
-The proofs begin with the observations and the evidence once they've been read. They end with the
-text of the cards, and with the dates as they're worked out, before they're listed. Two rules about
-finds' names and control characters reach the listing too. The proofs rely on Stet's own libraries,
-and on two checks of the grouping that every run makes (below). They don't say that a run finishes:
-that a good site does get its cards or its dates is only tested.
+## Limits
+
+The program gives no warning of these:
+- A misspelled layer is a new layer, unless it's a twin. That goes for `1O` in place of `10`, and
+  for `T1-5` in place of `T1/5`.
+- A heading such as `Trench1`, on a line by itself, is a layer and gets a card.
+- A file that's cut short is read as whole if its last line still fits a form.
+- `#A12` starts a comment, so it hides the rest of its line.
+- `#12` after a rare line break inside a comment, such as U+2028, is still part of that comment,
+  though an editor may show it on a line of its own.
+- `--out` replaces any file that passes for cards, even another trench's. It may also replace a file
+  that's put there during its check or its save.
+
+`write` and `compare` check every pair of layers, so their time and memory grow with the square of
+the number of layers. Writing one sequence of 10,000 layers takes about 0.3 s and 40 MB, and one of
+100,000 takes 20 s and 3 GB. Those sizes are the larger process's, as Python has its own. `compare`
+takes twice as much. `date` doesn't go through every pair. It takes about 0.5 s and 90 MB for 50,000
+layers with 200,000 finds.
+
+## What's proved and what's only tested
+
+`stet prove` proves the rules in the first list for every input. The proofs begin with the
+observations and the evidence once they've been read. They rely on Stet's own libraries, on the
+checks in the second list, and on some of the jobs in the third, which `stet test --scripts` only
+tries on examples.
 
 A dating gives a year to every layer and find, and fits if it agrees with all the observations and
 evidence. src/dating.stet defines that, and src/sequence.stet the pairs that observations imply.
 
-Proved, of any cards that are given out:
-- Their slots imply exactly the earlier-and-later pairs that the observations do, and make the same
-  layers equivalent.
-- Every above link has its matching below link, and a same as link has one slot at each end too.
-- Every above or below link was observed, isn't implied by the others, and has one slot at each end.
+### Proved
+
+Of any cards that are given out:
+- They imply exactly the earlier-and-later pairs that the observations do, and make the same layers
+  equivalent. Those are the pairs that `compare` starts from, and that the old reader is held to.
+- Every link has one slot at each end, so every above link has its matching below link.
+- Every above or below link was observed, and isn't implied by the others.
 - Every layer has a card. A continuation card is never empty, and only holds links that had no slot
   on the card before it.
-- The text has an 80-column line for each card, with every slot in its own columns. No two layers
-  have the same name, or names that are twins. Telling which names are twins is only tested.
+- Each card is an 80-column line, with every slot in its own columns.
+- No two layers have the same name, or names that are twins.
 
-Proved of the dates that are worked out:
+Of the dates as they're worked out, before they're listed:
 - No dating that fits falls outside the years of a layer or a find, or makes a find younger than its
   least age. Each of those years and ages is reached by some dating that fits.
 - A layer's year comes from the first line that sets it. A layer or a find only lacks a year if no
@@ -167,49 +208,41 @@ Proved of the dates that are worked out:
   lines set them, nor any other find's years or least age. It neither causes a clash nor hides one.
 - A layer's `not after` year doesn't limit an intrusive find, whose last year is only its own.
 
-Proved of the listing of those dates:
-- No two of the finds that it's made from have the same name, or names that are twins. Telling which
-  names are twins is only tested.
-- It has no control character but its line ends. That rests on a check of each find's name on every
-  run. That a name which fails the check is refused as a bad line is only tested.
-
-The rest of the listing is only tested: that it dates each find by its own layer, leaves no year
-out and names the right find or line in brackets, as well as its words and order.
-
-Also proved:
-- The pairs that the old reader's answer is checked against, and that `compare` starts from, are
-  exactly those that the observations imply.
-- A site is only refused as circular if no order of its layers makes all its observations true.
-- Each circle that's found is made of the site's own observations, and they can't all be true. That
-  its steps join up is checked on every run. Listing it by line is only tested.
-- A site with no layers gets no cards, comparison or dates, so no run saves an empty set of cards.
+Of refusals and output:
+- A site is only refused as circular if no order of its layers makes all its observations true. Each
+  circle is made of the site's own observations, and they can't all be true.
+- A site with no layers gets no cards, comparison or dates.
 - A run that's refused, or that compares or dates, saves nothing.
-- `--out` is checked after the cards are ready and before they're saved, so that it replaces neither
-  the observations nor a file that isn't cards. Recognizing the observations after a rename, and
-  telling a card file, a device or a pipe from any other file, are only tested. A file that's put
-  there during the check or the save may be replaced unnoticed.
+- Cards are only saved to `--out` if, once they were ready, it was found to be neither the
+  observations nor a file that isn't cards.
+- No listing of dates is made from two finds with the same name, or names that are twins.
 
-Checked on every run, before any card is given out. `date` makes the first two checks too. It's
-proved that they're made:
-- The grouping puts the layers in an order that fits every observation, so no circle gets through.
+### Checked on every run
+
+It's proved that no card is given out before these three checks pass, and no date before the first
+two do:
+- The layers are grouped in an order that fits every observation, so no circle gets through.
 - Layers share a group only if they were observed to be the same, directly or through others.
 - The old reader recovers from the finished text exactly the pairs that the observations imply.
-  Turning its answer into pairs of the site's layers is only tested.
 
-Also only tested: reading the observations, refusing a number written with `#`, the filing order of
-names, which of several links between two groups stays, finding circles and choosing which to list,
-the counts and lists of `compare`, exit codes, writing the text out (through simulated crashes), and
-all the Python. For `date`, so are reading the evidence and its `intrusive` marks, turning BC years
-into numbers and back, and which lines and observations a clash quotes.
+The program also checks that a circle's steps join up, and that no find's name has a control
+character. Given that check, it's proved that a listing of dates has none but its line ends.
 
-Reading, grouping, circles, the pairs, the whole card file and the whole comparison are tested
-against a plain model, on generated sites of up to 140 layers with full cards and names of up to
-eight characters. That `--out` may replace either writer's cards is tested on those sites
-too. test/large.py runs the built program on sites of 10,000 layers.
+### Only tested
 
-The listing of dates and the message for a clash are tested against a plain model on those generated
-sites too, and the years against every possible dating of three layers. On the generated sites,
-adding intrusive finds is tested to change no other line of the listing or of a clash. That unmarked
-evidence gets what it did before there were marks is only tested, against the model.
-test/large_dates.py runs the built program on 50,000 layers with 200,000 finds, and with 50,000
-intrusive ones added.
+- A run finishes, so that a good site does get its cards or its dates.
+- Both files are read correctly, with their `intrusive` marks and BC years. Bad lines are refused,
+  such as one with a number written with `#` or a control character in a find's name.
+- The right names are taken for twins.
+- Names are in filing order, and the right one of several links between two groups stays.
+- Circles are found, chosen and listed by line.
+- `--out` recognizes the observations after a rename, and tells a card file, a device or a pipe from
+  any other file. The text is written out safely, even through simulated crashes.
+- All the Python works, and the old reader's answer is turned into the right pairs of layers.
+- The counts and lists of `compare` are right, and so are the exit codes.
+- The listing dates each find by its own layer, leaves no year out, and names the right find or line
+  in brackets. Its words, BC years and order are right, and a clash quotes the right lines.
+
+The cards, circles, comparison, dates and clashes are tested against plain models, on generated
+sites of up to 140 layers, and the years against every possible dating of three layers. The scripts
+in test/ run the built program on 10,000 layers, and `date` on 50,000 layers with 200,000 finds.

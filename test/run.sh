@@ -20,6 +20,16 @@ expect_text() {
 
 project=$(dirname "$0")/..
 
+# README.md's first example runs as shown, though it leaves out the spaces at the ends of cards.
+expect_shown() {
+  sed -n "/$1/,/^[^ ]/s/^    //p" "$project/README.md" | diff - "$2"
+}
+
+expect_shown 'has these observations:$' "$project/examples/postholes.txt"
+expect_exit 0 "$PROGRAM" write "$project/examples/postholes.txt"
+sed 's/ *$//' out > trimmed
+expect_shown '^It prints these cards:$' trimmed
+
 # The saved cards are read by the old reader, run as a program of its own.
 printf '1 above 2\n3 same as 2\n' > site
 expect_exit 0 "$PROGRAM" write site -o cards
