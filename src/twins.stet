@@ -29,6 +29,7 @@ pub type Appearance = first | again(first_line: Int) | twin_of(Spelling)
 
 // The first spelling of each name that has appeared so far.
 pub type Spellings { by_key: Map<Text, Spelling> }
+  claim every key, spelling in @by_key { key == twin_key(spelling.name) }
 
 pub fn Spellings.new() -> Spellings { Spellings { by_key: Map() } }
 
